@@ -1,0 +1,75 @@
+// The graph that a user supplies, and the nodes in it that are on no route.
+
+import graph { Network }
+
+// The most that a Network can number, less one for the link from the end back to the start.
+const max_count = (1 << 30) - 1
+
+// A directed graph with a start and an end. Nodes are numbered from 0, and an edge's number is its
+// index in `edges`. Self-loops and parallel edges are allowed, and the start may be the end.
+pub type FlowGraph {
+  pub readonly node_count: Size,
+  pub readonly edges: List<(Int, Int)>,
+  pub readonly start: Size,
+  pub readonly end: Size,
+  forward: Network,
+  backward: Network,
+}
+
+pub type GraphError = unknown_start(Int) | unknown_end(Int) | bad_edge(Int) | too_large
+
+GraphError is Shown {
+  fn text(self) -> Text {
+    match self {
+      :unknown_start(node) => "the start, {node}, isn't a node"
+      :unknown_end(node) => "the end, {node}, isn't a node"
+      :bad_edge(edge) => "edge {edge} names a node that isn't in the graph"
+      :too_large => "a graph can have at most {max_count} nodes and as many edges"
+    }
+  }
+}
+
+// Makes a graph of the nodes `0..node_count`. Each edge is a pair, (source, target).
+pub fn FlowGraph.new(node_count: Int, edges: [(Int, Int)], start: Int, end: Int) -> FlowGraph
+    fails GraphError {
+  if node_count > max_count or edges.size > max_count { fail :too_large }
+  if not 0 <= start < node_count { fail :unknown_start(start) }
+  if not 0 <= end < node_count { fail :unknown_end(end) }
+  for edge, (source, target) in edges {
+    if not (0 <= source < node_count and 0 <= target < node_count) { fail :bad_edge(edge) }
+  }
+
+  reversed = edges.map(edge => (edge.1, edge.0))
+  forward = Network.from_edges(node_count, edges) else panic("the edges were checked")
+  backward = Network.from_edges(node_count, reversed) else panic("the edges were checked")
+  FlowGraph { node_count, edges, start, end, forward, backward }
+}
+
+// The nodes that are on no route from the start to the end, in rising order. A node can be in both
+// lists.
+pub data Strays {
+  unreachable: List<Int>,  // The start doesn't lead to these.
+  dead_ends: List<Int>,    // These don't lead to the end.
+}
+
+pub fn Strays.is_empty(self) -> Bool { @unreachable.is_empty() and @dead_ends.is_empty() }
+
+Strays is Shown {
+  fn text(self) -> Text {
+    "some nodes are on no route from the start to the end: "
+      + "unreachable {@unreachable}, dead ends {@dead_ends}"
+  }
+}
+
+pub fn FlowGraph.strays(self) -> Strays {
+  Strays { unreachable: unreached(@forward, @start), dead_ends: unreached(@backward, @end) }
+}
+
+fn unreached(network: Network, origin: Size) -> List<Int> {
+  var nodes = List<Int>()
+  for node, is_reached in network.graph.reached([origin]) {
+    if not is_reached { nodes.push(node) }
+  }
+
+  nodes
+}
