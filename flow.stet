@@ -12,7 +12,7 @@ pub type FlowGraph {
   pub readonly edges: List<(Int, Int)>,
   pub readonly start: Size,
   pub readonly end: Size,
-  forward: Network,
+  internal forward: Network,
   backward: Network,
 }
 
@@ -43,6 +43,24 @@ pub fn FlowGraph.new(node_count: Int, edges: [(Int, Int)], start: Int, end: Int)
   forward = Network.from_edges(node_count, edges) else panic("the edges were checked")
   backward = Network.from_edges(node_count, reversed) else panic("the edges were checked")
   FlowGraph { node_count, edges, start, end, forward, backward }
+}
+
+// One of the graph's edges, or the closing link that joins the end back to the start. That link is
+// the way in to whatever holds the start, and the way out of whatever holds the end.
+pub type Link = closing | edge(Int)
+
+pub fn FlowGraph.source(self, link: Link) -> Int {
+  match link {
+    :closing => @end
+    :edge(edge) => @edges[edge].0
+  }
+}
+
+pub fn FlowGraph.target(self, link: Link) -> Int {
+  match link {
+    :closing => @start
+    :edge(edge) => @edges[edge].1
+  }
 }
 
 // The nodes that are on no route from the start to the end, in rising order. A node can be in both
