@@ -4,10 +4,12 @@ pub module
 
 import ./cycles
 import ./flow
+import ./nesting
 
 pub type FlowGraph = flow.FlowGraph
 pub type GraphError = flow.GraphError
 pub type Link = flow.Link
+pub type Region = nesting.Region
 pub type Strays = flow.Strays
 
 // Sorts every link into a group with those that lie on exactly the same cycles. Each group is in
@@ -16,4 +18,36 @@ pub fn cycle_groups(graph: FlowGraph) -> List<List<Link>> fails Strays {
   strays = graph.strays()
   if not strays.is_empty() { fail strays }
   cycles.groups(graph)
+}
+
+// The regions of a graph. A region's id is its index in `regions`. The root, which holds every
+// node, is 0, and each region's descendants come straight after it.
+pub type Tree {
+  pub readonly graph: FlowGraph,
+  pub readonly regions: List<Region>,
+  order: List<Int>,
+  owners: List<Int>,
+}
+
+// Builds the tree of a graph's regions, in close to linear time.
+pub fn analyze(take graph: FlowGraph) -> Tree fails Strays {
+  layout = nesting.lay_out(graph, cycle_groups(graph))
+  nesting.Layout { regions, order, owners } = take layout
+  Tree { graph, regions, order, owners }
+}
+
+// All the nodes in a region: its own, and then each child's.
+pub fn Tree.nodes(self, id: Int) -> [Int] {
+  require 0 <= id < @regions.size
+
+  @order[@regions[id].first..@regions[id].limit]
+}
+
+// The nodes that are in a region and in none of its children, in rising order.
+pub fn Tree.own_nodes(self, id: Int) -> [Int] {
+  require 0 <= id < @regions.size
+
+  region = @regions[id]
+  child = region.children.first() else return @nodes(id)
+  @order[region.first..@regions[child].first]
 }

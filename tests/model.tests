@@ -38,3 +38,26 @@ pub fn cycles(links: [(Int, Int)]) -> List<List<Int>> {
 
   found
 }
+
+// The links that enter a set of nodes, as indexes into `links()`. The closing link comes from
+// outside, even if the set has the end.
+pub fn Drawing.ways_in(self, nodes: [Int]) -> List<Int> {
+  var ways = List<Int>()
+  for at, (source, target) in @edges {
+    if nodes.has(target) and not nodes.has(source) { ways.push(at) }
+  }
+
+  if nodes.has(@start) { ways.push(@edges.size) }
+  ways
+}
+
+pub fn Drawing.ways_out(self, nodes: [Int]) -> List<Int> {
+  edges = @edges.map(edge => (edge.1, edge.0))
+  Drawing { node_count: @node_count, edges, start: @end, end: @start }.ways_in(nodes)
+}
+
+pub fn Drawing.has_one_way_in_and_out(self, nodes: [Int]) -> Bool {
+  @ways_in(nodes).size == 1 and @ways_out(nodes).size == 1
+}
+
+pub fn is_subset(inner: [Int], outer: [Int]) -> Bool { inner.all(node => outer.has(node)) }

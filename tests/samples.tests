@@ -86,3 +86,11 @@ pub fn random_drawing(seed: Int, max_nodes: Int) -> Drawing {
 pub fn drawings(count: Int, max_nodes: Int) -> List<Drawing> {
   small_drawings() + List.filled_by(count, seed => random_drawing(seed, max_nodes))
 }
+
+// Every set of a drawing's nodes but the empty one.
+pub fn selections(drawing: Drawing) -> List<List<Int>> {
+  nodes = drawing.nodes()
+  List.filled_by((1 << nodes.size) - 1, bits => pick(nodes, bits + 1))
+}
+
+pub fn letters(nodes: [Int]) -> Text { nodes.map(node => "{Char(u8(node) + 'a')}").join("") }
