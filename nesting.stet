@@ -4,8 +4,10 @@
 // and the next. A chain with several regions gets one more that holds them all.
 
 import ./flow { FlowGraph, Link }
+import ./kinds { Kind, Skeleton }
 
 pub type Region {
+  pub kind: Kind,
   pub entry: Link,   // The one way in.
   pub exit: Link,    // The one way out.
   pub parent: Int?,  // Only the root has none.
@@ -19,6 +21,7 @@ pub type Region {
 pub data Layout {
   regions: List<Region>,  // A region's descendants come straight after it.
   order: List<Int>,       // The nodes, arranged so that each region's are together.
+  positions: List<Int>,   // Where each node is in `order`.
   owners: List<Int>,      // The smallest region that holds each node.
 }
 
@@ -34,10 +37,16 @@ pub fn lay_out(flow: FlowGraph, groups: [List<Link>]) -> Layout {
   }
 
   outermost = groups[0] + [Link.closing]
-  var layout = Layout { regions: [], order: [], owners: List.filled(flow.node_count, no_owner) }
+  var layout = Layout {
+    regions: [],
+    order: [],
+    positions: List.filled(flow.node_count, 0),
+    owners: List.filled(flow.node_count, no_owner),
+  }
+
   var stack: List<Pending> = [Pending { chain: outermost, parent: none }]
   while stack.pop() is some(Pending { chain, parent }) {
-    id = layout.add_region(chain[0], chain[chain.size - 1], parent)
+    id = layout.add_region(chain[0], last_link(chain), parent)
 
     // Children are pushed last first, so that they're numbered in order.
     if chain.size > 2 {
@@ -46,6 +55,7 @@ pub fn lay_out(flow: FlowGraph, groups: [List<Link>]) -> Layout {
       }
     } else {
       inner = layout.add_own_nodes(flow, groups, chain_from)
+      layout.regions[id].kind = layout.skeleton(id, flow, groups, inner).kind()
       for _, group in reverse inner {
         if groups[group].size > 1 { stack.push(Pending { chain: groups[group], parent: id }) }
       }
@@ -59,6 +69,7 @@ pub fn lay_out(flow: FlowGraph, groups: [List<Link>]) -> Layout {
 fn Layout.add_region(edit self, entry: Link, exit: Link, parent: Int?) -> Int {
   id = @regions.size
   @regions.push(Region {
+    kind: :sequence,
     entry,
     exit,
     parent,
@@ -88,13 +99,14 @@ fn Layout.add_own_nodes(
     for edge in flow.forward.out_edges(@order[at]) {
       group = chain_from[edge] else continue  // Only the region's exit starts no chain.
       inner.push((edge, group))
-      @adopt(flow.target(groups[group][groups[group].size - 1]), id)
+      @adopt(flow.target(last_link(groups[group])), id)
     }
 
     at += 1
   }
 
   @order[first..].sort()
+  for position in first..@order.size { @positions[@order[position]] = position }
   @regions[id].limit = @order.size
   inner.sort()
   inner.map(((_, group)) => group)
@@ -105,6 +117,22 @@ fn Layout.adopt(edit self, node: Int, id: Int) {
   @owners[node] = id
   @order.push(node)
 }
+
+// The region must have just its own nodes so far, and `inner` are the groups that run between them.
+fn Layout.skeleton(self, id: Int, flow: FlowGraph, groups: [List<Link>], inner: [Int]) -> Skeleton {
+  Region { entry, exit, first, limit, .. } = @regions[id]
+  edges = inner.map(group => {
+    source = flow.source(groups[group][0])
+    target = flow.target(last_link(groups[group]))
+    (@positions[source] - first, @positions[target] - first)
+  })
+
+  start = @positions[flow.target(entry)] - first
+  end = @positions[flow.source(exit)] - first
+  Skeleton { node_count: limit - first, edges, start, end }
+}
+
+fn last_link(chain: [Link]) -> Link { chain[chain.size - 1] }
 
 // Extends each region from its own nodes to the end of its last child's.
 fn Layout.stretch_over_children(edit self) {

@@ -4,10 +4,12 @@ pub module
 
 import ./cycles
 import ./flow
+import ./kinds
 import ./nesting
 
 pub type FlowGraph = flow.FlowGraph
 pub type GraphError = flow.GraphError
+pub type Kind = kinds.Kind
 pub type Link = flow.Link
 pub type Region = nesting.Region
 pub type Strays = flow.Strays
@@ -26,14 +28,15 @@ pub type Tree {
   pub readonly graph: FlowGraph,
   pub readonly regions: List<Region>,
   order: List<Int>,
+  positions: List<Int>,
   owners: List<Int>,
 }
 
 // Builds the tree of a graph's regions, in close to linear time.
 pub fn analyze(take graph: FlowGraph) -> Tree fails Strays {
   layout = nesting.lay_out(graph, cycle_groups(graph))
-  nesting.Layout { regions, order, owners } = take layout
-  Tree { graph, regions, order, owners }
+  nesting.Layout { regions, order, positions, owners } = take layout
+  Tree { graph, regions, order, positions, owners }
 }
 
 // All the nodes in a region: its own, and then each child's.

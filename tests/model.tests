@@ -61,3 +61,29 @@ pub fn Drawing.has_one_way_in_and_out(self, nodes: [Int]) -> Bool {
 }
 
 pub fn is_subset(inner: [Int], outer: [Int]) -> Bool { inner.all(node => outer.has(node)) }
+
+// Whether the drawing shrinks to a point by undoing the steps that make a well-nested one: adding
+// a self-loop, doubling an edge, putting a node on an edge, and making one node two in a row.
+pub fn Drawing.is_well_nested(self) -> Bool {
+  outside = -1
+  var edges = @edges + [(outside, @start), (@end, outside)]
+  loop {
+    edges = Set.of(edges.filter(edge => edge.0 != edge.1)).keys()
+    if edges.size <= 2 { return true }
+
+    // A node on an edge merges with the node before it, and so does the second of two in a row.
+    (kept, merged) = edges.first_where(((source, target)) => {
+      is_only_way_in = edges.count(edge => edge.1 == target) == 1
+      is_only_way_out = edges.count(edge => edge.0 == source) == 1
+      has_one_way_on = edges.count(edge => edge.0 == target) == 1
+      source != outside
+        and target != outside
+        and is_only_way_in
+        and (is_only_way_out or has_one_way_on)
+    }) else return false
+
+    edges = edges.map(((source, target)) => {
+      (if source == merged { kept } else { source }, if target == merged { kept } else { target })
+    })
+  }
+}
