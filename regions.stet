@@ -54,3 +54,42 @@ pub fn Tree.own_nodes(self, id: Int) -> [Int] {
   child = region.children.first() else return @nodes(id)
   @order[region.first..@regions[child].first]
 }
+
+// A selection is a list of nodes in any order, and repeats don't matter.
+pub type SelectionError = empty | unknown_node(Int)
+
+SelectionError is Shown {
+  fn text(self) -> Text {
+    match self {
+      :empty => "nothing is selected"
+      :unknown_node(node) => "the selection has {node}, which isn't a node"
+    }
+  }
+}
+
+fn Tree.check_selection(self, selection: [Int]) fails SelectionError {
+  if selection.is_empty() { fail :empty }
+  for node in selection {
+    if not 0 <= node < @graph.node_count { fail :unknown_node(node) }
+  }
+}
+
+// The smallest region that holds all of a selection.
+pub fn Tree.enclosing(self, selection: [Int]) -> Int fails SelectionError {
+  @check_selection(selection)
+  var id = @owners[selection[0]]
+  for node in selection {
+    while not @holds(id, node) {
+      id = @regions[id].parent else panic("the root holds every node")
+    }
+  }
+
+  id
+}
+
+// Whether a node is in a region, either as its own or as a descendant's.
+pub fn Tree.holds(self, id: Int, node: Int) -> Bool {
+  require 0 <= id < @regions.size, 0 <= node < @graph.node_count
+
+  @regions[id].first <= @positions[node] < @regions[id].limit
+}
