@@ -63,6 +63,31 @@ pub fn FlowGraph.target(self, link: Link) -> Int {
   }
 }
 
+// The links that cross into and out of some nodes. Each list has the closing link first, if it
+// crosses, and then the edges in rising order.
+pub data Boundary { ways_in: List<Link>, ways_out: List<Link> }
+
+// Looks only at the edges that touch the nodes, so a small set is quick in a large graph.
+internal fn FlowGraph.boundary(self, nodes: Set<Int>) -> Boundary {
+  Boundary {
+    ways_in: links_leaving(@backward, @start, nodes),
+    ways_out: links_leaving(@forward, @end, nodes),
+  }
+}
+
+// The closing link leaves from the node `last`.
+fn links_leaving(network: Network, last: Int, nodes: Set<Int>) -> List<Link> {
+  var edges = List<Int>()
+  for node in nodes {
+    for at, next in network.successors(node) {
+      if not nodes.has(next) { edges.push(network.out_edges(node)[at]) }
+    }
+  }
+
+  links = edges.sorted().map(edge => Link.edge(edge))
+  if nodes.has(last) { [Link.closing] + links } else { links }
+}
+
 // The nodes that are on no route from the start to the end, in rising order. A node can be in both
 // lists.
 pub data Strays {

@@ -7,6 +7,7 @@ import ./flow
 import ./kinds
 import ./nesting
 
+pub type Boundary = flow.Boundary
 pub type FlowGraph = flow.FlowGraph
 pub type GraphError = flow.GraphError
 pub type Kind = kinds.Kind
@@ -92,4 +93,40 @@ pub fn Tree.holds(self, id: Int, node: Int) -> Bool {
   require 0 <= id < @regions.size, 0 <= node < @graph.node_count
 
   @regions[id].first <= @positions[node] < @regions[id].limit
+}
+
+// Whether a selection can be lifted out whole, which takes exactly one way in and one way out. Any
+// region can, and so can any unbroken part of a sequence.
+pub fn Tree.can_lift(self, selection: [Int]) -> Bool fails SelectionError {
+  boundary = @boundary(selection)
+  boundary.ways_in.size == 1 and boundary.ways_out.size == 1
+}
+
+// The links that would be cut if a selection were lifted out.
+pub fn Tree.boundary(self, selection: [Int]) -> Boundary fails SelectionError {
+  @check_selection(selection)
+  @graph.boundary(Set.of(selection))
+}
+
+// The fewest nodes that include a selection and can be lifted out whole. They're the enclosing
+// region's, or if that's a sequence, just the part of it that the selection spans.
+pub fn Tree.widen(self, selection: [Int]) -> [Int] fails SelectionError {
+  from self
+
+  id = @enclosing(selection)
+  if not @own_nodes(id).is_empty() { return @nodes(id) }
+
+  var lowest = @positions[selection[0]], highest = lowest
+  for node in selection {
+    lowest = min(lowest, @positions[node])
+    highest = max(highest, @positions[node])
+  }
+
+  @order[@child_at(id, lowest).first..@child_at(id, highest).limit]
+}
+
+// The child of a sequence that covers a position in `order`.
+fn Tree.child_at(self, id: Int, position: Int) -> read Region {
+  children = @regions[id].children
+  @regions[children[children.partition_point(child => @regions[child].limit <= position)]]
 }
