@@ -1,5 +1,7 @@
 // The graph that a user supplies, and the nodes in it that are on no route.
 
+part proofs/flow
+
 import graph { Network }
 
 // The most that a Network can number, less one for the link from the end back to the start.
@@ -12,9 +14,15 @@ pub type FlowGraph {
   pub readonly edges: List<(Int, Int)>,
   pub readonly start: Size,
   pub readonly end: Size,
-  internal forward: Network,
+  internal readonly forward: Network,
   backward: Network,
 }
+  where start < node_count,
+    end < node_count,
+    forward.graph.node_count == node_count,
+    backward.graph.node_count == node_count
+  claim every edge in @edges { 0 <= edge.0 < @node_count and 0 <= edge.1 < @node_count }
+  claim indexes(@forward, @edges), indexes(@backward, turned(@edges))
 
 pub type GraphError = unknown_start(Int) | unknown_end(Int) | bad_edge(Int) | too_large
 
@@ -32,6 +40,19 @@ GraphError is Shown {
 // Makes a graph of the nodes `0..node_count`. Each edge is a pair, (source, target).
 pub fn FlowGraph.new(node_count: Int, edges: [(Int, Int)], start: Int, end: Int) -> FlowGraph
     fails GraphError {
+  claim succeeds
+    == (node_count <= max_count
+      and edges.size <= max_count
+      and 0 <= start < node_count
+      and 0 <= end < node_count
+      and every edge in edges { 0 <= edge.0 < node_count and 0 <= edge.1 < node_count })
+  claim if succeeds {
+    result.node_count == node_count
+      and result.edges == edges
+      and result.start == start
+      and result.end == end
+  }
+
   if node_count > max_count or edges.size > max_count { fail :too_large }
   if not 0 <= start < node_count { fail :unknown_start(start) }
   if not 0 <= end < node_count { fail :unknown_end(end) }
@@ -104,14 +125,74 @@ Strays is Shown {
   }
 }
 
-pub fn FlowGraph.strays(self) -> Strays {
-  Strays { unreachable: unreached(@forward, @start), dead_ends: unreached(@backward, @end) }
+spec data Route { nodes: List<Int> }
+
+spec fn is_route(edges: [(Int, Int)], nodes: [Int], origin: Int, goal: Int) -> Bool {
+  nodes.size > 0
+    and nodes[0] == origin
+    and nodes[nodes.size - 1] == goal
+    and every at in 1..nodes.size { edges.has((nodes[at - 1], nodes[at])) }
 }
 
-fn unreached(network: Network, origin: Size) -> List<Int> {
+pub spec fn leads_to(edges: [(Int, Int)], origin: Int, goal: Int) -> Bool {
+  any route: Route { is_route(edges, route.nodes, origin, goal) }
+}
+
+pub fn FlowGraph.strays(self) -> Strays {
+  claim every node: Int {
+    result.unreachable.has(node) == (0 <= node < @node_count and not leads_to(@edges, @start, node))
+  }
+
+  claim every node: Int {
+    result.dead_ends.has(node) == (0 <= node < @node_count and not leads_to(@edges, node, @end))
+  }
+
+  prove every node in 0..@node_count {
+    leads_to(turned(@edges), @end, node) == leads_to(@edges, node, @end)
+  } by {
+    routes_turn(@edges, turned(@edges), node, @end)
+    routes_turn(turned(@edges), @edges, @end, node)
+  }
+
+  Strays {
+    unreachable: unreached(@forward, @start, proof_only(@edges)),
+    dead_ends: unreached(@backward, @end, proof_only(turned(@edges))),
+  }
+}
+
+fn unreached(network: Network, origin: Size, edges: ProofOnly<List<(Int, Int)>>) -> List<Int> {
+  require origin < network.graph.node_count
+  proved require indexes(network, edges)
+  claim every node: Int {
+    result.has(node) == (0 <= node < network.graph.node_count and not leads_to(edges, origin, node))
+  }
+
+  var is_reached = List.filled(network.graph.node_count, false)
+  reached = network.graph.mark_reached(edit is_reached, [origin], (_, _) => true)
+  prove every at in 0..reached.size {
+    reached[at] == origin
+      or any earlier in 0..at { edges.has((Int(reached[earlier]), Int(reached[at]))) }
+  }
+
+  proof search_finds_routes(edges, origin, reached, reached.size)
+  prove every node in 0..is_reached.size {
+    if is_reached[node] { leads_to(edges, origin, node) }
+  }
+
+  prove is_closed(edges, is_reached)
+  prove every node in 0..is_reached.size {
+    if leads_to(edges, origin, node) { is_reached[node] }
+  } by {
+    routes_stay_inside(edges, is_reached, origin, node)
+  }
+
   var nodes = List<Int>()
-  for node, is_reached in network.graph.reached([origin]) {
-    if not is_reached { nodes.push(node) }
+  for node in 0..is_reached.size {
+    invariant every other: Int {
+      nodes.has(other) == (0 <= other < node and not is_reached[other])
+    }
+
+    if not is_reached[node] { nodes.push(node) }
   }
 
   nodes

@@ -1,0 +1,94 @@
+// The lemmas behind the claims in flow.stet.
+
+part of flow
+
+// Whether a network holds exactly these edges, under their numbers.
+spec fn indexes(network: Network, edges: [(Int, Int)]) -> Bool {
+  network.edge_count == edges.size
+    and network.has_only_edges(edges, false)
+    and every e in 0..edges.size { network.has_numbered_edge(edges[e].0, edges[e].1, e) }
+}
+
+spec fn turned(edges: [(Int, Int)]) -> [(Int, Int)] { edges.map(edge => (edge.1, edge.0)) }
+
+spec fn is_marked(marks: [Bool], node: Int) -> Bool { 0 <= node < marks.size and marks[node] }
+
+// Whether no edge leaves the marked nodes.
+spec fn is_closed(edges: [(Int, Int)], marks: [Bool]) -> Bool {
+  every edge in edges {
+    if is_marked(marks, edge.0) { is_marked(marks, edge.1) }
+  }
+}
+
+proof fn route_leads(edges: [(Int, Int)], route: Route, origin: Int, goal: Int) {
+  require is_route(edges, route.nodes, origin, goal)
+  claim leads_to(edges, origin, goal)
+}
+
+proof fn routes_extend(edges: [(Int, Int)], origin: Int, node: Int, next: Int) {
+  require leads_to(edges, origin, node), edges.has((node, next))
+  claim leads_to(edges, origin, next)
+
+  prove every route: Route {
+    if is_route(edges, route.nodes, origin, node) { leads_to(edges, origin, next) }
+  } by {
+    route_leads(edges, Route { nodes: route.nodes + [next] }, origin, next)
+  }
+}
+
+proof fn routes_turn(edges: [(Int, Int)], opposites: [(Int, Int)], origin: Int, goal: Int) {
+  require every edge in edges { opposites.has((edge.1, edge.0)) }
+  claim if leads_to(edges, origin, goal) { leads_to(opposites, goal, origin) }
+
+  prove every route: Route {
+    if is_route(edges, route.nodes, origin, goal) { leads_to(opposites, goal, origin) }
+  } by {
+    route_leads(opposites, Route { nodes: route.nodes.reversed() }, goal, origin)
+  }
+}
+
+proof fn routes_stay_inside(edges: [(Int, Int)], marks: [Bool], origin: Int, goal: Int) {
+  require is_closed(edges, marks), is_marked(marks, origin)
+  claim if leads_to(edges, origin, goal) { is_marked(marks, goal) }
+
+  prove every route: Route {
+    if is_route(edges, route.nodes, origin, goal) { is_marked(marks, goal) }
+  } by {
+    route_stays_inside(edges, marks, route.nodes, origin, goal)
+  }
+}
+
+proof fn route_stays_inside(
+  edges: [(Int, Int)],
+  marks: [Bool],
+  nodes: [Int],
+  origin: Int,
+  goal: Int,
+) {
+  require is_closed(edges, marks), is_marked(marks, origin), is_route(edges, nodes, origin, goal)
+  claim is_marked(marks, goal)
+
+  if nodes.size > 1 {
+    route_stays_inside(edges, marks, nodes[..nodes.size - 1], origin, nodes[nodes.size - 2])
+  }
+}
+
+// If each node that a search found follows an earlier one, then the origin leads to them all.
+proof fn search_finds_routes(edges: [(Int, Int)], origin: Int, found: [u32], count: Int) {
+  require 0 <= count <= found.size
+  require every at in 0..found.size {
+    found[at] == origin or any earlier in 0..at { edges.has((Int(found[earlier]), Int(found[at]))) }
+  }
+
+  claim every at in 0..count { leads_to(edges, origin, Int(found[at])) }
+
+  if count == 0 { return }
+  search_finds_routes(edges, origin, found, count - 1)
+  route_leads(edges, Route { nodes: [origin] }, origin, origin)
+  node = Int(found[count - 1])
+  prove every earlier in 0..count - 1 {
+    if edges.has((Int(found[earlier]), node)) { leads_to(edges, origin, node) }
+  } by {
+    routes_extend(edges, origin, Int(found[earlier]), node)
+  }
+}
