@@ -88,25 +88,104 @@ pub fn FlowGraph.target(self, link: Link) -> Int {
 // crosses, and then the edges in rising order.
 pub data Boundary { ways_in: List<Link>, ways_out: List<Link> }
 
-// Looks only at the edges that touch the nodes, so a small set is quick in a large graph.
-internal fn FlowGraph.boundary(self, nodes: Set<Int>) -> Boundary {
-  Boundary {
-    ways_in: links_leaving(@backward, @start, nodes),
-    ways_out: links_leaving(@forward, @end, nodes),
+pub spec fn FlowGraph.enters(self, link: Link, nodes: [Int]) -> Bool {
+  match link {
+    :closing => nodes.has(@start)
+    :edge(e) => 0 <= e < @edges.size and not nodes.has(@edges[e].0) and nodes.has(@edges[e].1)
   }
 }
 
-// The closing link leaves from the node `last`.
-fn links_leaving(network: Network, last: Int, nodes: Set<Int>) -> List<Link> {
-  var edges = List<Int>()
+pub spec fn FlowGraph.leaves(self, link: Link, nodes: [Int]) -> Bool {
+  match link {
+    :closing => nodes.has(@end)
+    :edge(e) => 0 <= e < @edges.size and nodes.has(@edges[e].0) and not nodes.has(@edges[e].1)
+  }
+}
+
+pub spec fn FlowGraph.is_only_way_in(self, entry: Link, nodes: [Int]) -> Bool {
+  @enters(entry, nodes) and every link: Link {
+    if @enters(link, nodes) { link == entry }
+  }
+}
+
+pub spec fn FlowGraph.is_only_way_out(self, exit: Link, nodes: [Int]) -> Bool {
+  @leaves(exit, nodes) and every link: Link {
+    if @leaves(link, nodes) { link == exit }
+  }
+}
+
+pub spec fn has_no_repeats(links: [Link]) -> Bool {
+  every later in 0..links.size {
+    every earlier in 0..later { links[earlier] != links[later] }
+  }
+}
+
+// Looks only at the edges that touch the nodes, so a small selection is quick in a large graph.
+internal fn FlowGraph.boundary(self, nodes: [Int]) -> Boundary {
+  claim every link: Link { result.ways_in.has(link) == @enters(link, nodes) }
+  claim every link: Link { result.ways_out.has(link) == @leaves(link, nodes) }
+  claim has_no_repeats(result.ways_in), has_no_repeats(result.ways_out)
+
+  selected = Set.of(nodes)
+  entering = edges_leaving(@backward, selected, proof_only(turned(@edges)))
+  leaving = edges_leaving(@forward, selected, proof_only(@edges))
+  Boundary {
+    ways_in: links_of(selected.has(@start), entering),
+    ways_out: links_of(selected.has(@end), leaving),
+  }
+}
+
+fn edges_leaving(
+  network: Network,
+  nodes: Set<Int>,
+  edges: ProofOnly<List<(Int, Int)>>,
+) -> Set<Int> {
+  proved require indexes(network, edges)
+  claim every e: Int { result.has(e) == crosses_out(edges, e, nodes) }
+
+  var found = Set<Int>()
   for node in nodes {
-    for at, next in network.successors(node) {
-      if not nodes.has(next) { edges.push(network.out_edges(node)[at]) }
+    invariant every e in found { crosses_out(edges, e, nodes) }
+    invariant every e in 0..edges.size {
+      if crosses_out(edges, e, nodes) and not _rest.has(edges[e].0) { found.has(e) }
+    }
+
+    targets = network.successors(node)
+    numbers = network.out_edges(node)
+    prove every at in 0..numbers.size { edges[numbers[at]] == (node, Int(targets[at])) }
+    prove every e in 0..edges.size {
+      if edges[e].0 == node {
+        any at in 0..numbers.size { numbers[at] == e }
+      }
+    }
+
+    spec before = found
+    for at in 0..numbers.size {
+      invariant every e in found { crosses_out(edges, e, nodes) }
+      invariant every e in before { found.has(e) }
+      invariant every done in 0..at {
+        nodes.has(Int(targets[done])) or found.has(Int(numbers[done]))
+      }
+
+      if not nodes.has(targets[at]) { found.add(numbers[at]) }
     }
   }
 
-  links = edges.sorted().map(edge => Link.edge(edge))
-  if nodes.has(last) { [Link.closing] + links } else { links }
+  found
+}
+
+fn links_of(has_closing: Bool, edges: Set<Int>) -> List<Link> {
+  claim every link: Link {
+    result.has(link) == match link {
+      :closing => has_closing
+      :edge(e) => edges.has(e)
+    }
+  }
+
+  claim has_no_repeats(result)
+
+  links = edges.keys().sorted().map(edge => Link.edge(edge))
+  if has_closing { [Link.closing] + links } else { links }
 }
 
 // The nodes that are on no route from the start to the end, in rising order. A node can be in both

@@ -68,6 +68,10 @@ SelectionError is Shown {
   }
 }
 
+pub spec fn Tree.is_selection(self, nodes: [Int]) -> Bool {
+  nodes.size > 0 and every node in nodes { 0 <= node < @graph.node_count }
+}
+
 fn Tree.check_selection(self, selection: [Int]) fails SelectionError {
   if selection.is_empty() { fail :empty }
   for node in selection {
@@ -98,14 +102,39 @@ pub fn Tree.holds(self, id: Int, node: Int) -> Bool {
 // Whether a selection can be lifted out whole, which takes exactly one way in and one way out. Any
 // region can, and so can any unbroken part of a sequence.
 pub fn Tree.can_lift(self, selection: [Int]) -> Bool fails SelectionError {
+  claim succeeds == @is_selection(selection)
+  claim if succeeds {
+    result
+      == ((any entry: Link { @graph.is_only_way_in(entry, selection) })
+        and (any exit: Link { @graph.is_only_way_out(exit, selection) }))
+  }
+
   boundary = @boundary(selection)
+  prove if boundary.ways_in.size > 0 { @graph.enters(boundary.ways_in[0], selection) }
+  prove if boundary.ways_in.size > 1 { @graph.enters(boundary.ways_in[1], selection) }
+  prove if boundary.ways_out.size > 0 { @graph.leaves(boundary.ways_out[0], selection) }
+  prove if boundary.ways_out.size > 1 { @graph.leaves(boundary.ways_out[1], selection) }
+  prove if boundary.ways_in.size == 1 { @graph.is_only_way_in(boundary.ways_in[0], selection) }
+  prove if boundary.ways_out.size == 1 { @graph.is_only_way_out(boundary.ways_out[0], selection) }
   boundary.ways_in.size == 1 and boundary.ways_out.size == 1
 }
 
 // The links that would be cut if a selection were lifted out.
 pub fn Tree.boundary(self, selection: [Int]) -> Boundary fails SelectionError {
+  claim succeeds == @is_selection(selection)
+  claim if succeeds {
+    every link: Link {
+      result.ways_in.has(link) == @graph.enters(link, selection)
+        and result.ways_out.has(link) == @graph.leaves(link, selection)
+    }
+  }
+
+  claim if succeeds {
+    flow.has_no_repeats(result.ways_in) and flow.has_no_repeats(result.ways_out)
+  }
+
   @check_selection(selection)
-  @graph.boundary(Set.of(selection))
+  @graph.boundary(selection)
 }
 
 // The fewest nodes that include a selection and can be lifted out whole. They're the enclosing

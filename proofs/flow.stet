@@ -92,3 +92,7 @@ proof fn search_finds_routes(edges: [(Int, Int)], origin: Int, found: [u32], cou
     routes_extend(edges, origin, Int(found[earlier]), node)
   }
 }
+
+spec fn crosses_out(edges: [(Int, Int)], e: Int, nodes: Set<Int>) -> Bool {
+  0 <= e < edges.size and nodes.has(edges[e].0) and not nodes.has(edges[e].1)
+}
