@@ -217,7 +217,14 @@ pub spec fn leads_to(edges: [(Int, Int)], origin: Int, goal: Int) -> Bool {
   any route: Route { is_route(edges, route.nodes, origin, goal) }
 }
 
+pub spec fn FlowGraph.is_all_on_routes(self) -> Bool {
+  every node in 0..@node_count {
+    leads_to(@edges, @start, node) and leads_to(@edges, node, @end)
+  }
+}
+
 pub fn FlowGraph.strays(self) -> Strays {
+  claim result.is_empty() == @is_all_on_routes()
   claim every node: Int {
     result.unreachable.has(node) == (0 <= node < @node_count and not leads_to(@edges, @start, node))
   }

@@ -18,6 +18,8 @@ pub type Region {
   internal limit: Size,
 }
 
+internal fn Region.covers(self, position: Int) -> Bool { @first <= position < @limit }
+
 pub data Layout {
   regions: List<Region>,  // A region's descendants come straight after it.
   order: List<Int>,       // The nodes, arranged so that each region's are together.

@@ -2,6 +2,7 @@
 
 pub module
 
+import ./audit
 import ./cycles
 import ./flow
 import ./kinds
@@ -18,6 +19,8 @@ pub type Strays = flow.Strays
 // Sorts every link into a group with those that lie on exactly the same cycles. Each group is in
 // the order that a route first takes its links, and the first group begins with the closing link.
 pub fn cycle_groups(graph: FlowGraph) -> List<List<Link>> fails Strays {
+  claim succeeds == graph.is_all_on_routes()
+
   strays = graph.strays()
   if not strays.is_empty() { fail strays }
   cycles.groups(graph)
@@ -32,10 +35,24 @@ pub type Tree {
   positions: List<Int>,
   owners: List<Int>,
 }
+  claim audit.is_sound(@graph, nesting.Layout {
+    regions: @regions,
+    order: @order,
+    positions: @positions,
+    owners: @owners,
+  })
+
+spec fn Tree.layout(self) -> nesting.Layout {
+  nesting.Layout { regions: @regions, order: @order, positions: @positions, owners: @owners }
+}
 
 // Builds the tree of a graph's regions, in close to linear time.
 pub fn analyze(take graph: FlowGraph) -> Tree fails Strays {
+  claim succeeds == graph.is_all_on_routes()
+  claim if succeeds { identical(result.graph, graph) }
+
   layout = nesting.lay_out(graph, cycle_groups(graph))
+  if not audit.passes(graph, layout) { panic("the regions that were found failed their audit") }
   nesting.Layout { regions, order, positions, owners } = take layout
   Tree { graph, regions, order, positions, owners }
 }
@@ -96,7 +113,7 @@ pub fn Tree.enclosing(self, selection: [Int]) -> Int fails SelectionError {
 pub fn Tree.holds(self, id: Int, node: Int) -> Bool {
   require 0 <= id < @regions.size, 0 <= node < @graph.node_count
 
-  @regions[id].first <= @positions[node] < @regions[id].limit
+  @regions[id].covers(@positions[node])
 }
 
 // Whether a selection can be lifted out whole, which takes exactly one way in and one way out. Any
@@ -158,4 +175,22 @@ pub fn Tree.widen(self, selection: [Int]) -> [Int] fails SelectionError {
 fn Tree.child_at(self, id: Int, position: Int) -> read Region {
   children = @regions[id].children
   @regions[children[children.partition_point(child => @regions[child].limit <= position)]]
+}
+
+pub proof fn a_region_has_one_way_in_and_one_out(tree: Tree, id: Int) {
+  require 0 <= id < tree.regions.size
+  claim tree.graph.is_only_way_in(tree.regions[id].entry, tree.nodes(id))
+  claim tree.graph.is_only_way_out(tree.regions[id].exit, tree.nodes(id))
+
+  audit.ways_are_the_only_ones(tree.graph, tree.layout(), id)
+}
+
+pub proof fn regions_are_nested_or_disjoint(tree: Tree, earlier: Int, later: Int) {
+  require 0 <= earlier < later < tree.regions.size
+  claim (every node in tree.nodes(later) { tree.nodes(earlier).has(node) })
+    or (every node in tree.nodes(later) { not tree.nodes(earlier).has(node) })
+
+  audit.earlier_regions_nest(tree.regions, tree.graph.node_count, later)
+  audit.nodes_are_covered(tree.layout(), tree.graph.node_count, earlier)
+  audit.nodes_are_covered(tree.layout(), tree.graph.node_count, later)
 }
