@@ -98,21 +98,53 @@ fn Tree.check_selection(self, selection: [Int]) fails SelectionError {
 
 // The smallest region that holds all of a selection.
 pub fn Tree.enclosing(self, selection: [Int]) -> Int fails SelectionError {
+  claim succeeds == @is_selection(selection)
+  claim if succeeds {
+    0 <= result < @regions.size and @holds_all(result, selection)
+  }
+
+  claim if succeeds {
+    every other in 0..@regions.size {
+      if @holds_all(other, selection) { @holds_all(other, @nodes(result)) }
+    }
+  }
+
   @check_selection(selection)
+  proof audit.owner_is_last(@layout(), @graph.node_count, selection[0])
   var id = @owners[selection[0]]
-  for node in selection {
+  for at, node in selection {
+    invariant 0 <= id < @regions.size
+      and @holds(id, selection[0])
+      and @holds_all(id, selection[..at])
+    invariant every later in id + 1..@regions.size { not @holds_all(later, selection) }
+
     while not @holds(id, node) {
+      invariant 0 <= id < @regions.size
+        and @holds(id, selection[0])
+        and @holds_all(id, selection[..at])
+      invariant every later in id + 1..@regions.size { not @holds_all(later, selection) }
+      decreases id
+
       id = @regions[id].parent else panic("the root holds every node")
     }
   }
 
+  proof audit.earlier_regions_nest(@regions, @graph.node_count, id)
+  proof audit.nodes_are_covered(@layout(), @graph.node_count, id)
   id
+}
+
+pub spec fn Tree.holds_all(self, id: Int, nodes: [Int]) -> Bool {
+  0 <= id < @regions.size
+    and every node in nodes { 0 <= node < @graph.node_count and @holds(id, node) }
 }
 
 // Whether a node is in a region, either as its own or as a descendant's.
 pub fn Tree.holds(self, id: Int, node: Int) -> Bool {
   require 0 <= id < @regions.size, 0 <= node < @graph.node_count
+  claim result == @nodes(id).has(node)
 
+  proof audit.nodes_are_covered(@layout(), @graph.node_count, id)
   @regions[id].covers(@positions[node])
 }
 
