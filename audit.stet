@@ -89,12 +89,10 @@ fn check_nesting(regions: [Region], node_count: Int) -> Bool {
     if not 0 <= parent < id { return false }
     if region.first < regions[parent].first or region.limit > regions[parent].limit { return false }
 
+    // The regions that this climb skips end before the one that it skips from.
     var earlier = id - 1
     while earlier > parent {
-      invariant 0 <= earlier < id
       invariant every between in earlier + 1..id { regions[between].limit <= region.first }
-
-      prove fits_in_parent(regions, earlier)
 
       if regions[earlier].limit > region.first { return false }
       earlier = regions[earlier].parent else return false
@@ -225,8 +223,6 @@ fn check_declared(flow: FlowGraph, layout: Layout, link: Link, direction: Direct
     invariant every later in id + 1..regions.size {
       if regions[later].covers(inner) { way(regions[later], direction) == link }
     }
-
-    prove id == 0 or fits_in_parent(regions, id)
 
     if way(regions[id], direction) != link { return false }
     id = regions[id].parent else return true

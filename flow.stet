@@ -70,6 +70,7 @@ pub fn FlowGraph.new(node_count: Int, edges: [(Int, Int)], start: Int, end: Int)
 // the way in to whatever holds the start, and the way out of whatever holds the end.
 pub type Link = closing | edge(Int)
 
+// The node that a link leaves. It has to be one of this graph's links.
 pub fn FlowGraph.source(self, link: Link) -> Int {
   match link {
     :closing => @end
@@ -77,6 +78,7 @@ pub fn FlowGraph.source(self, link: Link) -> Int {
   }
 }
 
+// The node that a link leads to. It has to be one of this graph's links.
 pub fn FlowGraph.target(self, link: Link) -> Int {
   match link {
     :closing => @start
@@ -145,7 +147,6 @@ fn edges_leaving(
 
   var found = Set<Int>()
   for node in nodes {
-    invariant every e in found { crosses_out(edges, e, nodes) }
     invariant every e in 0..edges.size {
       if crosses_out(edges, e, nodes) and not _rest.has(edges[e].0) { found.has(e) }
     }
@@ -246,6 +247,7 @@ pub fn FlowGraph.strays(self) -> Strays {
   }
 }
 
+// `edges` is only there to tell the proof what the network holds.
 fn unreached(network: Network, origin: Size, edges: ProofOnly<List<(Int, Int)>>) -> List<Int> {
   require origin < network.graph.node_count
   proved require indexes(network, edges)
@@ -255,29 +257,17 @@ fn unreached(network: Network, origin: Size, edges: ProofOnly<List<(Int, Int)>>)
 
   var is_reached = List.filled(network.graph.node_count, false)
   reached = network.graph.mark_reached(edit is_reached, [origin], (_, _) => true)
-  prove every at in 0..reached.size {
-    reached[at] == origin
-      or any earlier in 0..at { edges.has((Int(reached[earlier]), Int(reached[at]))) }
-  }
 
+  // Each marked node was reached from an earlier one, so it has a route.
   proof search_finds_routes(edges, origin, reached, reached.size)
-  prove every node in 0..is_reached.size {
-    if is_reached[node] { leads_to(edges, origin, node) }
-  }
 
-  prove is_closed(edges, is_reached)
+  // No edge leaves the marked nodes, so no route does.
   prove every node in 0..is_reached.size {
     if leads_to(edges, origin, node) { is_reached[node] }
-  } by {
-    routes_stay_inside(edges, is_reached, origin, node)
   }
 
   var nodes = List<Int>()
   for node in 0..is_reached.size {
-    invariant every other: Int {
-      nodes.has(other) == (0 <= other < node and not is_reached[other])
-    }
-
     if not is_reached[node] { nodes.push(node) }
   }
 

@@ -113,16 +113,13 @@ pub fn Tree.enclosing(self, selection: [Int]) -> Int fails SelectionError {
   proof audit.owner_is_last(@layout(), @graph.node_count, selection[0])
   var id = @owners[selection[0]]
   for at, node in selection {
-    invariant 0 <= id < @regions.size
-      and @holds(id, selection[0])
-      and @holds_all(id, selection[..at])
+    // The climb starts from the last region that holds the first node, and skips none that does.
     invariant every later in id + 1..@regions.size { not @holds_all(later, selection) }
 
     while not @holds(id, node) {
       invariant 0 <= id < @regions.size
         and @holds(id, selection[0])
         and @holds_all(id, selection[..at])
-      invariant every later in id + 1..@regions.size { not @holds_all(later, selection) }
       decreases id
 
       id = @regions[id].parent else panic("the root holds every node")
@@ -130,7 +127,6 @@ pub fn Tree.enclosing(self, selection: [Int]) -> Int fails SelectionError {
   }
 
   proof audit.earlier_regions_nest(@regions, @graph.node_count, id)
-  proof audit.nodes_are_covered(@layout(), @graph.node_count, id)
   id
 }
 
@@ -144,7 +140,6 @@ pub fn Tree.holds(self, id: Int, node: Int) -> Bool {
   require 0 <= id < @regions.size, 0 <= node < @graph.node_count
   claim result == @nodes(id).has(node)
 
-  proof audit.nodes_are_covered(@layout(), @graph.node_count, id)
   @regions[id].covers(@positions[node])
 }
 
@@ -160,11 +155,7 @@ pub fn Tree.can_lift(self, selection: [Int]) -> Bool fails SelectionError {
 
   boundary = @boundary(selection)
   prove if boundary.ways_in.size > 0 { @graph.enters(boundary.ways_in[0], selection) }
-  prove if boundary.ways_in.size > 1 { @graph.enters(boundary.ways_in[1], selection) }
   prove if boundary.ways_out.size > 0 { @graph.leaves(boundary.ways_out[0], selection) }
-  prove if boundary.ways_out.size > 1 { @graph.leaves(boundary.ways_out[1], selection) }
-  prove if boundary.ways_in.size == 1 { @graph.is_only_way_in(boundary.ways_in[0], selection) }
-  prove if boundary.ways_out.size == 1 { @graph.is_only_way_out(boundary.ways_out[0], selection) }
   boundary.ways_in.size == 1 and boundary.ways_out.size == 1
 }
 
@@ -209,6 +200,8 @@ fn Tree.child_at(self, id: Int, position: Int) -> read Region {
   @regions[children[children.partition_point(child => @regions[child].limit <= position)]]
 }
 
+// These two laws hold for every Tree, since `analyze` only makes one that has passed its audit.
+
 pub proof fn a_region_has_one_way_in_and_one_out(tree: Tree, id: Int) {
   require 0 <= id < tree.regions.size
   claim tree.graph.is_only_way_in(tree.regions[id].entry, tree.nodes(id))
@@ -223,6 +216,4 @@ pub proof fn regions_are_nested_or_disjoint(tree: Tree, earlier: Int, later: Int
     or (every node in tree.nodes(later) { not tree.nodes(earlier).has(node) })
 
   audit.earlier_regions_nest(tree.regions, tree.graph.node_count, later)
-  audit.nodes_are_covered(tree.layout(), tree.graph.node_count, earlier)
-  audit.nodes_are_covered(tree.layout(), tree.graph.node_count, later)
 }

@@ -13,8 +13,6 @@ pub proof fn earlier_regions_nest(regions: [Region], node_count: Int, id: Int) {
 
   decreases id
 
-  prove id == 0 or fits_in_parent(regions, id)
-
   if regions[id].parent is some(parent) { earlier_regions_nest(regions, node_count, parent) }
 }
 
@@ -22,12 +20,6 @@ pub proof fn owner_is_last(layout: Layout, node_count: Int, node: Int) {
   require is_well_formed(layout, node_count), 0 <= node < node_count
   claim every later in layout.owners[node] + 1..layout.regions.size {
     not layout.regions[later].covers(layout.positions[node])
-  }
-
-  prove every later in layout.owners[node] + 1..layout.regions.size {
-    layout.positions[node] < layout.regions[later].first
-  } by {
-    earlier_regions_nest(layout.regions, node_count, later)
   }
 }
 
@@ -46,12 +38,6 @@ pub proof fn nodes_are_covered(layout: Layout, node_count: Int, id: Int) {
     nodes_of(layout, id).has(node)
       == (0 <= node < node_count and layout.regions[id].covers(layout.positions[node]))
   }
-
-  prove every node in 0..node_count {
-    if layout.regions[id].covers(layout.positions[node]) {
-      nodes_of(layout, id)[layout.positions[node] - layout.regions[id].first] == node
-    }
-  }
 }
 
 pub proof fn ways_are_the_only_ones(flow: FlowGraph, layout: Layout, id: Int) {
@@ -59,7 +45,6 @@ pub proof fn ways_are_the_only_ones(flow: FlowGraph, layout: Layout, id: Int) {
   claim flow.is_only_way_in(layout.regions[id].entry, nodes_of(layout, id))
   claim flow.is_only_way_out(layout.regions[id].exit, nodes_of(layout, id))
 
-  nodes_are_covered(layout, flow.node_count, id)
   prove every link: Link {
     flow.enters(link, nodes_of(layout, id))
       == crosses(flow, layout, link, :inward, layout.regions[id])

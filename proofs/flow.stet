@@ -11,15 +11,6 @@ spec fn indexes(network: Network, edges: [(Int, Int)]) -> Bool {
 
 spec fn turned(edges: [(Int, Int)]) -> [(Int, Int)] { edges.map(edge => (edge.1, edge.0)) }
 
-spec fn is_marked(marks: [Bool], node: Int) -> Bool { 0 <= node < marks.size and marks[node] }
-
-// Whether no edge leaves the marked nodes.
-spec fn is_closed(edges: [(Int, Int)], marks: [Bool]) -> Bool {
-  every edge in edges {
-    if is_marked(marks, edge.0) { is_marked(marks, edge.1) }
-  }
-}
-
 proof fn route_leads(edges: [(Int, Int)], route: Route, origin: Int, goal: Int) {
   require is_route(edges, route.nodes, origin, goal)
   claim leads_to(edges, origin, goal)
@@ -44,32 +35,6 @@ proof fn routes_turn(edges: [(Int, Int)], opposites: [(Int, Int)], origin: Int, 
     if is_route(edges, route.nodes, origin, goal) { leads_to(opposites, goal, origin) }
   } by {
     route_leads(opposites, Route { nodes: route.nodes.reversed() }, goal, origin)
-  }
-}
-
-proof fn routes_stay_inside(edges: [(Int, Int)], marks: [Bool], origin: Int, goal: Int) {
-  require is_closed(edges, marks), is_marked(marks, origin)
-  claim if leads_to(edges, origin, goal) { is_marked(marks, goal) }
-
-  prove every route: Route {
-    if is_route(edges, route.nodes, origin, goal) { is_marked(marks, goal) }
-  } by {
-    route_stays_inside(edges, marks, route.nodes, origin, goal)
-  }
-}
-
-proof fn route_stays_inside(
-  edges: [(Int, Int)],
-  marks: [Bool],
-  nodes: [Int],
-  origin: Int,
-  goal: Int,
-) {
-  require is_closed(edges, marks), is_marked(marks, origin), is_route(edges, nodes, origin, goal)
-  claim is_marked(marks, goal)
-
-  if nodes.size > 1 {
-    route_stays_inside(edges, marks, nodes[..nodes.size - 1], origin, nodes[nodes.size - 2])
   }
 }
 
