@@ -21,3 +21,9 @@ SPEC.md names the four labels and doesn't define them. These readings are ours.
 6. Two edges are paired exactly when they lie on the same cycles, so no region is missed.
 7. Nothing that's labeled a sequence or a choice can repeat its own nodes, and no tangle passes for
    anything else.
+
+## Other rules
+- A graph whose start is its end is allowed, and one node with no edges is one region.
+- Two parallel edges are two ways, so the nodes at their ends can't be lifted apart.
+- A self-loop never crosses a boundary. It makes its node a loop.
+- A stray can be both unreachable and a dead end, and is then in both lists.

@@ -6,6 +6,9 @@
 import ./flow { FlowGraph, Link }
 import ./kinds { Kind, Skeleton }
 
+// A part of the graph with one way in and one way out. `parent` and `children` are regions' ids. A
+// sequence's children are in the order that they run, and others are in the order of their entries'
+// edge numbers.
 pub type Region {
   pub kind: Kind,
   pub entry: Link,   // The one way in.
