@@ -154,6 +154,8 @@ fn crosses(
   direction: Direction,
   region: Region,
 ) -> Bool {
+  claim never panics
+
   layout.positions.size == flow.node_count
     and is_link(flow, link)
     and region.covers(layout.positions[inner_node(flow, link, direction)])
