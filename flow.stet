@@ -86,6 +86,48 @@ pub fn FlowGraph.target(self, link: Link) -> Int {
   }
 }
 
+pub spec fn FlowGraph.has_node(self, node: Int) -> Bool { 0 <= node < @node_count }
+
+pub spec fn FlowGraph.has_link(self, link: Link) -> Bool {
+  link is not :edge(e) or 0 <= e < @edges.size
+}
+
+// `source` and `target` for claims, which need an answer even for a link that doesn't exist.
+pub spec fn FlowGraph.tail(self, link: Link) -> Int {
+  claim @has_node(result)
+
+  if link is :edge(e) and 0 <= e < @edges.size { @edges[e].0 } else { @end }
+}
+
+pub spec fn FlowGraph.head(self, link: Link) -> Int {
+  claim @has_node(result)
+
+  if link is :edge(e) and 0 <= e < @edges.size { @edges[e].1 } else { @start }
+}
+
+pub spec data Path { links: List<Link> }
+
+// Whether each link follows on from the one before, and no two lead to the same node.
+pub spec fn FlowGraph.is_path(self, links: [Link]) -> Bool {
+  (every link in links { @has_link(link) })
+    and (every at in 1..links.size { @head(links[at - 1]) == @tail(links[at]) })
+    and every later in 0..links.size {
+      every earlier in 0..later { @head(links[earlier]) != @head(links[later]) }
+    }
+}
+
+pub spec fn FlowGraph.is_cycle(self, links: [Link]) -> Bool {
+  links.size > 0 and @is_path(links) and @head(links[links.size - 1]) == @tail(links[0])
+}
+
+// Whether every cycle has both links or neither. A cycle may take the closing link.
+pub spec fn FlowGraph.are_on_same_cycles(self, a: Link, b: Link) -> Bool {
+  opaque
+  every path: Path {
+    if @is_cycle(path.links) { path.links.has(a) == path.links.has(b) }
+  }
+}
+
 // The links that cross into and out of some nodes. Each list has the closing link first, if it
 // crosses, and then the edges in rising order.
 pub data Boundary { ways_in: List<Link>, ways_out: List<Link> }

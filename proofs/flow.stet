@@ -61,3 +61,39 @@ proof fn search_finds_routes(edges: [(Int, Int)], origin: Int, found: [u32], cou
 spec fn crosses_out(edges: [(Int, Int)], e: Int, nodes: Set<Int>) -> Bool {
   0 <= e < edges.size and nodes.has(edges[e].0) and not nodes.has(edges[e].1)
 }
+
+// With no strays, a set that no edge enters has nothing in it, unless it has the start.
+pub proof fn no_way_in(flow: FlowGraph, set: SpecSet<Int>) {
+  require flow.is_all_on_routes(), not set.has(flow.start)
+  require every e in 0..flow.edges.size {
+    if set.has(flow.head(:edge(e))) { set.has(flow.tail(:edge(e))) }
+  }
+
+  claim every node in 0..flow.node_count { not set.has(node) }
+
+  prove every node in 0..flow.node_count {
+    every route: Route {
+      if is_route(flow.edges, route.nodes, flow.start, node) {
+        every at in 0..route.nodes.size { not set.has(route.nodes[at]) }
+      }
+    }
+  }
+}
+
+// The same, of a set that no edge leaves.
+pub proof fn no_way_out(flow: FlowGraph, set: SpecSet<Int>) {
+  require flow.is_all_on_routes(), not set.has(flow.end)
+  require every e in 0..flow.edges.size {
+    if set.has(flow.tail(:edge(e))) { set.has(flow.head(:edge(e))) }
+  }
+
+  claim every node in 0..flow.node_count { not set.has(node) }
+
+  prove every node in 0..flow.node_count {
+    every route: Route {
+      if set.has(node) and is_route(flow.edges, route.nodes, node, flow.end) {
+        every at in 0..route.nodes.size { set.has(route.nodes[at]) }
+      }
+    }
+  }
+}
