@@ -15,7 +15,8 @@ pub fn groups(flow: FlowGraph) -> List<List<Link>> {
   closing = flow.edges.size
   edges = flow.edges + [(flow.end, flow.start)]
   network = Network.undirected(flow.node_count, edges) else panic("a FlowGraph leaves room for it")
-  leaders = find_leaders(search(network, flow.start), edges.size)
+  tree = search(network, flow.start)
+  leaders = find_leaders(tree.visits, find_brackets(tree, edges), edges.size)
 
   // No route gets to a link without taking the earlier ones in its group, so any search from the
   // start meets them in order.
@@ -39,61 +40,79 @@ pub fn groups(flow: FlowGraph) -> List<List<Link>> {
   found
 }
 
-// The edge from a node up to its parent in the search, and the number of brackets that span it.
-data TreeEdge { edge: Int, parent: Int, bracket_count: Int = 0 }
-
-data Bracket { edge: Int, lower: Int, upper: Int }
+// A node's *rank* is the number of nodes that the search visited before it. The nodes below it in
+// the search have the ranks that follow its own, up to `limit`.
+data Visit {
+  node: Int,
+  edge: Int,    // The tree edge up to its parent. The root has none.
+  parent: Int,  // A rank.
+  limit: Int,
+}
 
 data Search {
-  tree_edges: List<TreeEdge>,  // One for each node. The root's has no edge.
-  depths: List<Int>,
-  brackets: List<Bracket>,  // Each comes after those whose upper end is below its own.
+  visits: List<Visit>,  // One for each rank.
+  ranks: List<Int>,     // One for each node.
 }
 
 const no_edge = -1
 const unvisited = -1
 
-// Searches depth first with a stack of its own, since a graph can be millions of nodes deep.
+// Searches depth first without recursing, since a graph can be millions of nodes deep.
 fn search(network: Network, root: Size) -> Search {
   node_count = network.graph.node_count
-  var tree_edges = List.filled(node_count, TreeEdge { edge: no_edge, parent: root })
-  var depths = List.filled(node_count, unvisited), brackets = List<Bracket>()
-  var followed = List.filled(node_count, 0), path: List<Int> = [root]
-  depths[root] = 0
-  while path.last() is some(node) {
-    neighbors = network.successors(node)
-    edges = network.out_edges(node)
-    if followed[node] < neighbors.size {
-      next = Int(neighbors[followed[node]])
-      if depths[next] == unvisited {
-        tree_edges[next] = TreeEdge { edge: edges[followed[node]], parent: node }
-        depths[next] = path.size
-        path.push(next)
-      }
-
-      followed[node] += 1
-      continue
-    }
-
-    // The node is finished, and its count so far is the sum of its children's.
-    for at, next in neighbors {
-      edge = Int(edges[at])
-      if edge == tree_edges[node].edge or edge == tree_edges[next].edge { continue }
-      if depths[next] < depths[node] {
-        tree_edges[node].bracket_count += 1
-      } else if depths[next] > depths[node] {
-        tree_edges[node].bracket_count -= 1
-        brackets.push(Bracket { edge, lower: next, upper: node })
-      }
-    }
-
-    _ = path.pop()
-    if path.last() is some(parent) {
-      tree_edges[parent].bracket_count += tree_edges[node].bracket_count
+  var visits: List<Visit> = [Visit { node: root, edge: no_edge, parent: 0, limit: node_count }]
+  var ranks = List.filled(node_count, unvisited), followed = List.filled(node_count, 0)
+  ranks[root] = 0
+  var rank = 0
+  loop {
+    node = visits[rank].node
+    at = followed[rank]
+    if at < network.successors(node).size {
+      followed[rank] += 1
+      next = Int(network.successors(node)[at])
+      if ranks[next] != unvisited { continue }
+      edge = network.out_edges(node)[at]
+      visits.push(Visit { node: next, edge, parent: rank, limit: node_count })
+      rank = visits.size - 1
+      ranks[next] = rank
+    } else if rank > 0 {
+      visits[rank].limit = visits.size
+      rank = visits[rank].parent
+    } else {
+      return Search { visits, ranks }
     }
   }
+}
 
-  Search { tree_edges, depths, brackets }
+// An edge that isn't a tree edge, with the ranks of its ends. A self-loop is one that spans
+// nothing.
+data Bracket { edge: Int, lower: Int, upper: Int }
+
+// Each bracket comes after those whose upper end is below its own.
+fn find_brackets(tree: Search, edges: [(Int, Int)]) -> List<Bracket> {
+  var brackets = List<Bracket>()
+  for edge, (source, target) in edges {
+    lower = max(tree.ranks[source], tree.ranks[target])
+    upper = min(tree.ranks[source], tree.ranks[target])
+    if tree.visits[lower].edge != edge { brackets.push(Bracket { edge, lower, upper }) }
+  }
+
+  brackets.sort_by_int(bracket => -bracket.upper)
+  brackets
+}
+
+// The number of brackets that span the tree edge above each rank. Those are the ones that pass from
+// an earlier rank to that one or a later one, less the ones that also pass its limit.
+fn count_brackets(visits: [Visit], brackets: [Bracket]) -> List<Int> {
+  var changes = List.filled(visits.size, 0)
+  for bracket in brackets {
+    changes[bracket.upper] += 1
+    changes[bracket.lower] -= 1
+  }
+
+  var passing: List<Int> = [0]
+  for rank, change in changes { passing.push(passing[rank] + change) }
+  List.filled_by(visits.size, rank => passing[rank] - passing[visits[rank].limit])
 }
 
 // Names a leader for each edge, which it shares with just the edges that are on the same cycles.
@@ -101,32 +120,32 @@ fn search(network: Network, root: Size) -> Search {
 // Each tree edge is taken by the first bracket that spans it, which is one whose upper end is
 // lowest. If one bracket takes two tree edges, then every bracket over the lower one reaches past
 // the upper one too. So the counts never fall on the way up, and equal counts mean equal brackets.
-fn find_leaders(search: Search, edge_count: Size) -> List<Int> {
+fn find_leaders(visits: [Visit], brackets: [Bracket], edge_count: Size) -> List<Int> {
+  counts = count_brackets(visits, brackets)
   var leaders = List.filled_by(edge_count, edge => edge)
-  var skips = List.filled_by(search.depths.size, node => node)
-  for bracket in search.brackets {
+  var skips = List.filled_by(visits.size, rank => rank)
+  for bracket in brackets {
     var leader = bracket.edge, count = 1
-    var node = first_untaken(edit skips, bracket.lower)
-    while search.depths[node] > search.depths[bracket.upper] {
-      above = search.tree_edges[node]
-      if above.bracket_count != count { (leader, count) = (above.edge, above.bracket_count) }
-      leaders[above.edge] = leader
-      skips[node] = above.parent
-      node = first_untaken(edit skips, node)
+    var rank = first_untaken(edit skips, bracket.lower)
+    while rank > bracket.upper {
+      if counts[rank] != count { (leader, count) = (visits[rank].edge, counts[rank]) }
+      leaders[visits[rank].edge] = leader
+      skips[rank] = visits[rank].parent
+      rank = first_untaken(edit skips, rank)
     }
   }
 
   leaders
 }
 
-// Climbs to the nearest node whose tree edge isn't taken. It halves the path as it goes, which
+// Climbs to the nearest rank whose tree edge isn't taken. It halves the path as it goes, which
 // keeps the climbs short.
 fn first_untaken(edit skips: [Int], lowest: Int) -> Int {
-  var node = lowest
-  while skips[node] != node {
-    skips[node] = skips[skips[node]]
-    node = skips[node]
+  var rank = lowest
+  while skips[rank] != rank {
+    skips[rank] = skips[skips[rank]]
+    rank = skips[rank]
   }
 
-  node
+  rank
 }
