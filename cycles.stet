@@ -7,15 +7,20 @@
 // the same cycles when the same brackets span them, and a bracket is on the same cycles as a tree
 // edge that it alone spans.
 
+part proofs/search
+
 import graph { Network }
 import ./flow { FlowGraph, Link }
+import ./proofs/cuts
 
-// The graph must have no strays.
 pub fn groups(flow: FlowGraph) -> List<List<Link>> {
+  proved require flow.is_all_on_routes()
+
   closing = flow.edges.size
   edges = flow.edges + [(flow.end, flow.start)]
   network = Network.undirected(flow.node_count, edges) else panic("a FlowGraph leaves room for it")
-  tree = search(network, flow.start)
+  proof closed_graph_is_connected(flow, edges)
+  tree = search(network, flow.start, proof_only(edges))
   leaders = find_leaders(tree.visits, find_brackets(tree, edges), edges.size)
 
   // No route gets to a link without taking the earlier ones in its group, so any search from the
@@ -58,13 +63,43 @@ const no_edge = -1
 const unvisited = -1
 
 // Searches depth first without recursing, since a graph can be millions of nodes deep.
-fn search(network: Network, root: Size) -> Search {
+fn search(network: Network, root: Size, edges: ProofOnly<List<(Int, Int)>>) -> Search {
+  proved require root < network.graph.node_count, is_undirected(network, edges)
+  proved require is_connected(edges, network.graph.node_count, root)
+  claim never panics
+  claim terminates
+  claim is_search(result, edges), result.ranks.size == network.graph.node_count
+
   node_count = network.graph.node_count
   var visits: List<Visit> = [Visit { node: root, edge: no_edge, parent: 0, limit: node_count }]
   var ranks = List.filled(node_count, unvisited), followed = List.filled(node_count, 0)
   ranks[root] = 0
   var rank = 0
   loop {
+    invariant ranks.size == node_count and followed.size == node_count and 0 <= rank < visits.size
+    invariant visits.size + ranks.count(each => each == unvisited) == node_count
+    invariant is_tree(visits, node_count), is_ranked(visits, ranks, edges), ranks[root] == 0
+    invariant every later in visits.size..node_count { followed[later] == 0 }
+    invariant every done in 0..visits.size {
+      is_finished(visits, ranks, network, done, followed[done])
+    }
+
+    // The search has left every node but this one and those above it.
+    invariant every other in 0..visits.size {
+      if is_below(visits, rank, other) {
+        visits[other].limit == node_count
+      } else {
+        visits[other].limit <= visits.size
+          and followed[other] == network.successors(visits[other].node).size
+      }
+    }
+
+    decreases (
+      node_count - visits.size,
+      rank,
+      network.successors(visits[rank].node).size - followed[rank],
+    )
+
     node = visits[rank].node
     at = followed[rank]
     if at < network.successors(node).size {
@@ -72,6 +107,8 @@ fn search(network: Network, root: Size) -> Search {
       next = Int(network.successors(node)[at])
       if ranks[next] != unvisited { continue }
       edge = network.out_edges(node)[at]
+      prove joins(edges, edge, node, next)
+      prove visits.size < node_count
       visits.push(Visit { node: next, edge, parent: rank, limit: node_count })
       rank = visits.size - 1
       ranks[next] = rank
@@ -79,6 +116,16 @@ fn search(network: Network, root: Size) -> Search {
       visits[rank].limit = visits.size
       rank = visits[rank].parent
     } else {
+      prove every edge in edges {
+        if ranks[edge.0] != unvisited { 0 <= ranks[edge.1] < visits[ranks[edge.0]].limit }
+      }
+
+      prove every edge in edges {
+        if ranks[edge.1] != unvisited { 0 <= ranks[edge.0] < visits[ranks[edge.1]].limit }
+      }
+
+      proof connected_graph_is_visited(edges, ranks, node_count, root)
+      prove visits.size == node_count
       return Search { visits, ranks }
     }
   }
@@ -86,12 +133,33 @@ fn search(network: Network, root: Size) -> Search {
 
 // An edge that isn't a tree edge, with the ranks of its ends. A self-loop is one that spans
 // nothing.
-data Bracket { edge: Int, lower: Int, upper: Int }
+data Bracket { edge: Int, lower: Size, upper: Size }
 
 // Each bracket comes after those whose upper end is below its own.
 fn find_brackets(tree: Search, edges: [(Int, Int)]) -> List<Bracket> {
+  proved require is_search(tree, edges)
+  claim never panics
+  claim are_brackets_of(tree, edges, result)
+
+  proof tree_edges_differ(tree, edges)
   var brackets = List<Bracket>()
   for edge, (source, target) in edges {
+    invariant every bracket in brackets {
+      bracket.edge < edge
+        and bracket_of(tree, edges, bracket.edge, bracket)
+        and is_below(tree.visits, bracket.lower, bracket.upper)
+        and tree.visits[lower_rank(tree, edges, bracket.edge)].edge != bracket.edge
+    }
+
+    invariant every at in 0..brackets.size {
+      every earlier in 0..at { brackets[earlier].edge != brackets[at].edge }
+    }
+
+    invariant every done in 0..edge {
+      tree.visits[lower_rank(tree, edges, done)].edge == done
+        or any bracket in brackets { bracket.edge == done }
+    }
+
     lower = max(tree.ranks[source], tree.ranks[target])
     upper = min(tree.ranks[source], tree.ranks[target])
     if tree.visits[lower].edge != edge { brackets.push(Bracket { edge, lower, upper }) }
@@ -104,14 +172,36 @@ fn find_brackets(tree: Search, edges: [(Int, Int)]) -> List<Bracket> {
 // The number of brackets that span the tree edge above each rank. Those are the ones that pass from
 // an earlier rank to that one or a later one, less the ones that also pass its limit.
 fn count_brackets(visits: [Visit], brackets: [Bracket]) -> List<Int> {
+  proved require is_tree(visits, visits.size)
+  proved require every bracket in brackets { is_below(visits, bracket.lower, bracket.upper) }
+  claim never panics
+  claim result.size == visits.size
+  claim every rank in 0..visits.size { result[rank] == bracket_count(visits, brackets, rank) }
+
   var changes = List.filled(visits.size, 0)
-  for bracket in brackets {
+  for at, bracket in brackets {
+    invariant every rank in 0..visits.size {
+      changes[rank] == passing_count(brackets[..at], rank + 1) - passing_count(brackets[..at], rank)
+    }
+
     changes[bracket.upper] += 1
     changes[bracket.lower] -= 1
   }
 
   var passing: List<Int> = [0]
-  for rank, change in changes { passing.push(passing[rank] + change) }
+  for rank, change in changes {
+    invariant passing.size == rank + 1
+    invariant every done in 0..rank + 1 { passing[done] == passing_count(brackets, done) }
+
+    passing.push(passing[rank] + change)
+  }
+
+  prove every rank in 0..visits.size {
+    passing[rank] - passing[visits[rank].limit] == bracket_count(visits, brackets, rank)
+  } by {
+    spanning_from_passing(visits, brackets, rank)
+  }
+
   List.filled_by(visits.size, rank => passing[rank] - passing[visits[rank].limit])
 }
 
@@ -121,6 +211,8 @@ fn count_brackets(visits: [Visit], brackets: [Bracket]) -> List<Int> {
 // lowest. If one bracket takes two tree edges, then every bracket over the lower one reaches past
 // the upper one too. So the counts never fall on the way up, and equal counts mean equal brackets.
 fn find_leaders(visits: [Visit], brackets: [Bracket], edge_count: Size) -> List<Int> {
+  proved require are_brackets(visits, brackets, edge_count)
+
   counts = count_brackets(visits, brackets)
   var leaders = List.filled_by(edge_count, edge => edge)
   var skips = List.filled_by(visits.size, rank => rank)

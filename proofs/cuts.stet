@@ -3,12 +3,13 @@
 
 import ../flow { FlowGraph, Link, Path, no_way_in, no_way_out }
 
-pub spec fn nodes_where(flow: FlowGraph, test: fn(Int) -> Bool) -> SpecSet<Int> {
+// The nodes in `0..node_count` that pass a test.
+pub spec fn nodes_where(node_count: Size, test: fn(Int) -> Bool) -> SpecSet<Int> {
   opaque
 
-  claim every node: Int { result.has(node) == (flow.has_node(node) and test(node)) }
+  claim every node: Int { result.has(node) == (0 <= node < node_count and test(node)) }
 
-  SpecSet.of(range_list(0, flow.node_count)).filter(test)
+  SpecSet.of(range_list(0, node_count)).filter(test)
 }
 
 // Whether just `a` and `b` cross between a set and the rest. If they're the same link, none does.
@@ -42,7 +43,7 @@ pub proof fn all_or_nothing(flow: FlowGraph, set: SpecSet<Int>) {
   prove if set.has(flow.tail(:closing)) { set.has(flow.head(:closing)) }
 
   if set.has(flow.start) {
-    no_way_in(flow, nodes_where(flow, node => not set.has(node)))
+    no_way_in(flow, nodes_where(flow.node_count, node => not set.has(node)))
   } else {
     no_way_out(flow, set)
   }
@@ -55,7 +56,10 @@ pub proof fn cut_goes_both_ways(flow: FlowGraph, a: Link, b: Link, set: SpecSet<
   claim set.has(flow.head(a)) != set.has(flow.head(b))
 
   if set.has(flow.head(a)) == set.has(flow.head(b)) {
-    all_or_nothing(flow, nodes_where(flow, node => set.has(node) == set.has(flow.head(a))))
+    all_or_nothing(
+      flow,
+      nodes_where(flow.node_count, node => set.has(node) == set.has(flow.head(a))),
+    )
   }
 }
 
@@ -113,7 +117,7 @@ proof fn can_go_on(flow: FlowGraph, first: Link, avoided: Link, next: Link) {
 
 // The nodes that a path can get to from `first` without `avoided`. Only `avoided` leaves them.
 spec fn beyond(flow: FlowGraph, first: Link, avoided: Link) -> SpecSet<Int> {
-  nodes_where(flow, node => can_go(flow, first, avoided, node))
+  nodes_where(flow.node_count, node => can_go(flow, first, avoided, node))
 }
 
 proof fn no_way_back(flow: FlowGraph, a: Link, b: Link) {
@@ -148,8 +152,8 @@ pub proof fn same_cycles_are_cuts(flow: FlowGraph, a: Link, b: Link) {
     no_way_back(flow, b, a)
     one = beyond(flow, a, b)
     other = beyond(flow, b, a)
-    all_or_nothing(flow, nodes_where(flow, node => one.has(node) or other.has(node)))
-    all_or_nothing(flow, nodes_where(flow, node => one.has(node) and other.has(node)))
+    all_or_nothing(flow, nodes_where(flow.node_count, node => one.has(node) or other.has(node)))
+    all_or_nothing(flow, nodes_where(flow.node_count, node => one.has(node) and other.has(node)))
     prove every node in 0..flow.node_count { one.has(node) != other.has(node) }
     is_cut_by(flow, a, b, one)
   } else {
