@@ -7,7 +7,7 @@
 // the same cycles when the same brackets span them, and a bracket is on the same cycles as a tree
 // edge that it alone spans.
 
-part proofs/search
+part proofs/search, proofs/leaders
 
 import graph { Network }
 import ./flow { FlowGraph, Link }
@@ -212,18 +212,70 @@ fn count_brackets(visits: [Visit], brackets: [Bracket]) -> List<Int> {
 // the upper one too. So the counts never fall on the way up, and equal counts mean equal brackets.
 fn find_leaders(visits: [Visit], brackets: [Bracket], edge_count: Size) -> List<Int> {
   proved require are_brackets(visits, brackets, edge_count)
+  claim never panics
+  claim terminates
+  claim result.size == edge_count, are_leaders(visits, brackets, result)
 
   counts = count_brackets(visits, brackets)
   var leaders = List.filled_by(edge_count, edge => edge)
   var skips = List.filled_by(visits.size, rank => rank)
-  for bracket in brackets {
+  for at, bracket in brackets {
+    invariant leaders.size == edge_count, are_skips(visits, skips)
+    invariant every leader in leaders { 0 <= leader < edge_count }
+    invariant every each in brackets { leaders[each.edge] == each.edge }
+    invariant every other in 0..visits.size {
+      (skips[other] != other) == (taker(visits, brackets, other) < at)
+    }
+
+    invariant every other in 0..visits.size {
+      skips[other] == other or has_leader(visits, brackets, leaders, other)
+    }
+
+    prove every other in 0..visits.size {
+      if taker(visits, brackets, other) == at { counts[other] >= 1 }
+    } by {
+      lone_bracket(visits, brackets, other, at)
+    }
+
     var leader = bracket.edge, count = 1
-    var rank = first_untaken(edit skips, bracket.lower)
+    var rank = first_untaken(edit skips, bracket.lower, proof_only(visits))
     while rank > bracket.upper {
+      invariant leaders.size == edge_count, are_skips(visits, skips)
+      invariant is_below(visits, bracket.lower, rank) and skips[rank] == rank
+      invariant 0 <= leader < edge_count, count >= 1, leads(visits, brackets, leader, at, count)
+      invariant every each in leaders { 0 <= each < edge_count }
+      invariant every each in brackets { leaders[each.edge] == each.edge }
+      invariant every other in 0..visits.size {
+        (skips[other] != other)
+          == (taker(visits, brackets, other) < at
+            or (taker(visits, brackets, other) == at and other > rank))
+      }
+
+      invariant every other in 0..visits.size {
+        skips[other] == other or has_leader(visits, brackets, leaders, other)
+      }
+
+      invariant every other in 0..visits.size {
+        if taker(visits, brackets, other) == at {
+          if other > rank { counts[other] <= count } else { counts[other] >= count }
+        }
+      }
+
+      decreases rank
+
+      prove taker(visits, brackets, rank) == at
+      prove every higher in 0..rank {
+        if taker(visits, brackets, higher) == at { counts[higher] >= counts[rank] }
+      } by {
+        brackets_reach_up(visits, brackets, edge_count, rank, higher)
+      }
+
+      prove counts[rank] == count or is_lowest(visits, brackets, rank, at, counts[rank])
       if counts[rank] != count { (leader, count) = (visits[rank].edge, counts[rank]) }
+      prove leads(visits, brackets, leader, at, count)
       leaders[visits[rank].edge] = leader
       skips[rank] = visits[rank].parent
-      rank = first_untaken(edit skips, rank)
+      rank = first_untaken(edit skips, rank, proof_only(visits))
     }
   }
 
@@ -232,9 +284,29 @@ fn find_leaders(visits: [Visit], brackets: [Bracket], edge_count: Size) -> List<
 
 // Climbs to the nearest rank whose tree edge isn't taken. It halves the path as it goes, which
 // keeps the climbs short.
-fn first_untaken(edit skips: [Int], lowest: Int) -> Int {
+fn first_untaken(edit skips: [Int], lowest: Int, visits: ProofOnly<List<Visit>>) -> Int {
+  proved require is_tree(visits, visits.size), are_skips(visits, skips), 0 <= lowest < skips.size
+  claim never panics
+  claim terminates
+  claim are_skips(visits, skips), is_below(visits, lowest, result), skips[result] == result
+  claim every rank in 0..skips.size { (skips[rank] == rank) == ((old skips)[rank] == rank) }
+  claim every passed in result + 1..lowest + 1 {
+    if is_below(visits, lowest, passed) { skips[passed] != passed }
+  }
+
   var rank = lowest
   while skips[rank] != rank {
+    invariant are_skips(visits, skips), is_below(visits, lowest, rank)
+    invariant every other in 0..skips.size {
+      (skips[other] == other) == ((old skips)[other] == other)
+    }
+
+    invariant every passed in rank + 1..lowest + 1 {
+      if is_below(visits, lowest, passed) { skips[passed] != passed }
+    }
+
+    decreases rank
+
     skips[rank] = skips[skips[rank]]
     rank = skips[rank]
   }
