@@ -10,18 +10,14 @@
 part proofs/search, proofs/leaders
 
 import graph { Network }
-import ./flow { FlowGraph, Link }
+import ./flow { FlowGraph, Link, NodeSet, nodes_where }
 import ./proofs/cuts
 
 pub fn groups(flow: FlowGraph) -> List<List<Link>> {
   proved require flow.is_all_on_routes()
 
   closing = flow.edges.size
-  edges = flow.edges + [(flow.end, flow.start)]
-  network = Network.undirected(flow.node_count, edges) else panic("a FlowGraph leaves room for it")
-  proof closed_graph_is_connected(flow, edges)
-  tree = search(network, flow.start, proof_only(edges))
-  leaders = find_leaders(tree.visits, find_brackets(tree, edges), edges.size)
+  leaders = leaders_of(flow)
 
   // No route gets to a link without taking the earlier ones in its group, so any search from the
   // start meets them in order.
@@ -29,7 +25,7 @@ pub fn groups(flow: FlowGraph) -> List<List<Link>> {
   nodes = flow.forward.graph.mark_reached(edit is_seen, [flow.start], (_, _) => true)
 
   var found: List<List<Link>> = [[:closing]]
-  var group_led_by = List<Int?>.filled(edges.size, none)
+  var group_led_by = List<Int?>.filled(leaders.size, none)
   group_led_by[leaders[closing]] = 0
   for node in nodes {
     for edge in flow.forward.out_edges(node) {
@@ -43,6 +39,41 @@ pub fn groups(flow: FlowGraph) -> List<List<Link>> {
   }
 
   found
+}
+
+// A leader for each edge, and then one for the closing link.
+fn leaders_of(flow: FlowGraph) -> List<Int> {
+  proved require flow.is_all_on_routes()
+  claim never panics
+  claim terminates
+  claim marks_cuts(flow, result)
+
+  edges = flow.edges + [(flow.end, flow.start)]
+  network = Network.undirected(flow.node_count, edges) else panic("a FlowGraph leaves room for it")
+  proof closed_graph_is_connected(flow, edges)
+  tree = search(network, flow.start, proof_only(edges))
+  brackets = find_brackets(tree, edges)
+  leaders = find_leaders(tree.visits, brackets, edges.size)
+  prove every a: Link {
+    every b: Link {
+      if flow.has_link(a) and flow.has_link(b) {
+        (leaders[number_of(flow, a)] == leaders[number_of(flow, b)]) == cuts.is_cut(flow, a, b)
+      }
+    }
+  } by {
+    leaders_follow_brackets(
+      tree,
+      edges,
+      brackets,
+      leaders,
+      flow.start,
+      number_of(flow, a),
+      number_of(flow, b),
+    )
+    same_brackets_are_cuts(flow, tree, edges, brackets, a, b)
+  }
+
+  leaders
 }
 
 // A node's *rank* is the number of nodes that the search visited before it. The nodes below it in
@@ -124,7 +155,7 @@ fn search(network: Network, root: Size, edges: ProofOnly<List<(Int, Int)>>) -> S
         if ranks[edge.1] != unvisited { 0 <= ranks[edge.0] < visits[ranks[edge.1]].limit }
       }
 
-      proof connected_graph_is_visited(edges, ranks, node_count, root)
+      proof connected_graph_is_visited(edges, ranks, root)
       prove visits.size == node_count
       return Search { visits, ranks }
     }

@@ -17,7 +17,9 @@ pub type FlowGraph {
   internal readonly forward: Network,
   backward: Network,
 }
-  where start < node_count,
+  where node_count <= max_count,
+    edges.size <= max_count,
+    start < node_count,
     end < node_count,
     forward.graph.node_count == node_count,
     backward.graph.node_count == node_count

@@ -1,19 +1,10 @@
 // Proves that two links lie on the same cycles exactly when they're a *cut*, which means that some
 // set of nodes has no other link to the rest. The other proofs reason about cuts, and not cycles.
 
-import ../flow { FlowGraph, Link, Path, no_way_in, no_way_out }
-
-// The nodes in `0..node_count` that pass a test.
-pub spec fn nodes_where(node_count: Size, test: fn(Int) -> Bool) -> SpecSet<Int> {
-  opaque
-
-  claim every node: Int { result.has(node) == (0 <= node < node_count and test(node)) }
-
-  SpecSet.of(range_list(0, node_count)).filter(test)
-}
+import ../flow { FlowGraph, Link, NodeSet, Path, no_way_in, no_way_out, nodes_where }
 
 // Whether just `a` and `b` cross between a set and the rest. If they're the same link, none does.
-pub spec fn cuts_off(flow: FlowGraph, a: Link, b: Link, set: SpecSet<Int>) -> Bool {
+pub spec fn cuts_off(flow: FlowGraph, a: Link, b: Link, set: NodeSet) -> Bool {
   every link: Link {
     if flow.has_link(link) {
       (set.has(flow.tail(link)) != set.has(flow.head(link))) == ((link == a) != (link == b))
@@ -23,16 +14,16 @@ pub spec fn cuts_off(flow: FlowGraph, a: Link, b: Link, set: SpecSet<Int>) -> Bo
 
 pub spec fn is_cut(flow: FlowGraph, a: Link, b: Link) -> Bool {
   opaque
-  flow.has_link(a) and flow.has_link(b) and any set: SpecSet<Int> { cuts_off(flow, a, b, set) }
+  flow.has_link(a) and flow.has_link(b) and any set: NodeSet { cuts_off(flow, a, b, set) }
 }
 
-pub proof fn is_cut_by(flow: FlowGraph, a: Link, b: Link, set: SpecSet<Int>) {
+pub proof fn is_cut_by(flow: FlowGraph, a: Link, b: Link, set: NodeSet) {
   require flow.has_link(a), flow.has_link(b), cuts_off(flow, a, b, set)
   claim is_cut(flow, a, b)
 }
 
 // With no strays, a set that no link leaves has all of the nodes or none.
-pub proof fn all_or_nothing(flow: FlowGraph, set: SpecSet<Int>) {
+pub proof fn all_or_nothing(flow: FlowGraph, set: NodeSet) {
   require flow.is_all_on_routes()
   require every link: Link {
     if flow.has_link(link) and set.has(flow.tail(link)) { set.has(flow.head(link)) }
@@ -50,7 +41,7 @@ pub proof fn all_or_nothing(flow: FlowGraph, set: SpecSet<Int>) {
 }
 
 // One link of a cut goes in, and the other comes out.
-pub proof fn cut_goes_both_ways(flow: FlowGraph, a: Link, b: Link, set: SpecSet<Int>) {
+pub proof fn cut_goes_both_ways(flow: FlowGraph, a: Link, b: Link, set: NodeSet) {
   require flow.is_all_on_routes(), flow.has_link(a), flow.has_link(b), a != b
   require cuts_off(flow, a, b, set)
   claim set.has(flow.head(a)) != set.has(flow.head(b))
@@ -64,7 +55,7 @@ pub proof fn cut_goes_both_ways(flow: FlowGraph, a: Link, b: Link, set: SpecSet<
 }
 
 // A cycle that goes into a set has to come out again.
-proof fn cycle_comes_out(flow: FlowGraph, links: [Link], a: Link, b: Link, set: SpecSet<Int>) {
+proof fn cycle_comes_out(flow: FlowGraph, links: [Link], a: Link, b: Link, set: NodeSet) {
   require flow.is_all_on_routes(), flow.has_link(a), flow.has_link(b)
   require cuts_off(flow, a, b, set), flow.is_cycle(links)
   claim if links.has(a) { links.has(b) }
@@ -116,7 +107,7 @@ proof fn can_go_on(flow: FlowGraph, first: Link, avoided: Link, next: Link) {
 }
 
 // The nodes that a path can get to from `first` without `avoided`. Only `avoided` leaves them.
-spec fn beyond(flow: FlowGraph, first: Link, avoided: Link) -> SpecSet<Int> {
+spec fn beyond(flow: FlowGraph, first: Link, avoided: Link) -> NodeSet {
   nodes_where(flow.node_count, node => can_go(flow, first, avoided, node))
 }
 
@@ -145,7 +136,7 @@ pub proof fn same_cycles_are_cuts(flow: FlowGraph, a: Link, b: Link) {
 
   unfold flow.are_on_same_cycles(a, b)
   if a == b {
-    is_cut_by(flow, a, b, SpecSet<Int>())
+    is_cut_by(flow, a, b, NodeSet { flags: [] })
   } else if flow.are_on_same_cycles(a, b) {
     // What's beyond `a` and what's beyond `b` share out the nodes.
     no_way_back(flow, a, b)
@@ -158,7 +149,7 @@ pub proof fn same_cycles_are_cuts(flow: FlowGraph, a: Link, b: Link) {
     is_cut_by(flow, a, b, one)
   } else {
     unfold is_cut(flow, a, b)
-    prove every set: SpecSet<Int> {
+    prove every set: NodeSet {
       if cuts_off(flow, a, b, set) { flow.are_on_same_cycles(a, b) }
     } by {
       prove every path: Path {

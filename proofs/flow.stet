@@ -62,8 +62,22 @@ spec fn crosses_out(edges: [(Int, Int)], e: Int, nodes: Set<Int>) -> Bool {
   0 <= e < edges.size and nodes.has(edges[e].0) and not nodes.has(edges[e].1)
 }
 
+pub spec data NodeSet { flags: List<Bool> }
+
+pub spec fn NodeSet.has(self, node: Int) -> Bool { 0 <= node < @flags.size and @flags[node] }
+
+// The nodes in `0..node_count` that pass a test.
+pub spec fn nodes_where(node_count: Int, test: fn(Int) -> Bool) -> NodeSet {
+  opaque
+
+  claim result.flags.size == max(node_count, 0)
+  claim every node in 0..node_count { result.flags[node] == test(node) }
+
+  NodeSet { flags: range_list(0, node_count).map(node => test(node)) }
+}
+
 // With no strays, a set that no edge enters has nothing in it, unless it has the start.
-pub proof fn no_way_in(flow: FlowGraph, set: SpecSet<Int>) {
+pub proof fn no_way_in(flow: FlowGraph, set: NodeSet) {
   require flow.is_all_on_routes(), not set.has(flow.start)
   require every e in 0..flow.edges.size {
     if set.has(flow.head(:edge(e))) { set.has(flow.tail(:edge(e))) }
@@ -81,7 +95,7 @@ pub proof fn no_way_in(flow: FlowGraph, set: SpecSet<Int>) {
 }
 
 // The same, of a set that no edge leaves.
-pub proof fn no_way_out(flow: FlowGraph, set: SpecSet<Int>) {
+pub proof fn no_way_out(flow: FlowGraph, set: NodeSet) {
   require flow.is_all_on_routes(), not set.has(flow.end)
   require every e in 0..flow.edges.size {
     if set.has(flow.tail(:edge(e))) { set.has(flow.head(:edge(e))) }

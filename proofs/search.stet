@@ -58,14 +58,14 @@ spec fn is_undirected(network: Network, edges: [(Int, Int)]) -> Bool {
     }
 }
 
-spec fn has_way_out(edges: [(Int, Int)], set: SpecSet<Int>) -> Bool {
+spec fn has_way_out(edges: [(Int, Int)], set: NodeSet) -> Bool {
   any edge in edges { set.has(edge.0) and not set.has(edge.1) }
 }
 
 // Whether every set has a way out, unless it has all of the nodes or none.
 spec fn is_connected(edges: [(Int, Int)], node_count: Int, root: Int) -> Bool {
   opaque
-  every set: SpecSet<Int> {
+  every set: NodeSet {
     has_way_out(edges, set) or every node in 0..node_count { set.has(node) == set.has(root) }
   }
 }
@@ -75,7 +75,7 @@ proof fn closed_graph_is_connected(flow: FlowGraph, edges: [(Int, Int)]) {
   claim is_connected(edges, flow.node_count, flow.start)
 
   prove every link: Link { edges.has((flow.tail(link), flow.head(link))) }
-  prove every set: SpecSet<Int> {
+  prove every set: NodeSet {
     if not has_way_out(edges, set) {
       every node in 0..flow.node_count { set.has(node) == set.has(flow.start) }
     }
@@ -114,16 +114,16 @@ spec fn is_search(tree: Search, edges: [(Int, Int)]) -> Bool {
     }
 }
 
-proof fn connected_graph_is_visited(edges: [(Int, Int)], ranks: [Int], count: Size, root: Int) {
-  require ranks.size == count, is_connected(edges, count, root), has_ends(edges, count)
-  require 0 <= root < count, ranks[root] != unvisited
+proof fn connected_graph_is_visited(edges: [(Int, Int)], ranks: [Int], root: Int) {
+  require is_connected(edges, ranks.size, root), has_ends(edges, ranks.size)
+  require 0 <= root < ranks.size, ranks[root] != unvisited
   require every edge in edges { ranks[edge.0] == unvisited or ranks[edge.1] != unvisited }
-  claim every node in 0..count { ranks[node] != unvisited }
+  claim every rank in ranks { rank != unvisited }
 
-  visited = cuts.nodes_where(count, node => ranks.get(node) != unvisited)
-  unfold is_connected(edges, count, root)
+  visited = nodes_where(ranks.size, node => ranks.get(node) != unvisited)
+  unfold is_connected(edges, ranks.size, root)
   prove not has_way_out(edges, visited)
-  prove every node in 0..count { visited.has(node) }
+  prove every node in 0..ranks.size { visited.has(node) }
 }
 
 // Whether a bracket spans the tree edge above a rank.
