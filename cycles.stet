@@ -7,38 +7,110 @@
 // the same cycles when the same brackets span them, and a bracket is on the same cycles as a tree
 // edge that it alone spans.
 
-part proofs/search, proofs/leaders
+part proofs/search, proofs/leaders, proofs/groups
 
 import graph { Network }
-import ./flow { FlowGraph, Link, NodeSet, nodes_where }
+import ./flow { FlowGraph, Link, NodeSet, no_way_in, nodes_where }
+import ./proofs/between { are_chains, encloses, is_chain }
 import ./proofs/cuts
 
 pub fn groups(flow: FlowGraph) -> List<List<Link>> {
   proved require flow.is_all_on_routes()
+  claim never panics
+  claim terminates
+  claim are_chains(flow, result)
 
-  closing = flow.edges.size
   leaders = leaders_of(flow)
+  var found: List<List<Link>> = [[:closing]]
+  var group_led_by = List<Int?>.filled(leaders.size, none)
+  group_led_by[leaders[flow.edges.size]] = 0
 
   // No route gets to a link without taking the earlier ones in its group, so any search from the
   // start meets them in order.
-  var is_seen = List.filled(flow.node_count, false)
-  nodes = flow.forward.graph.mark_reached(edit is_seen, [flow.start], (_, _) => true)
-
-  var found: List<List<Link>> = [[:closing]]
-  var group_led_by = List<Int?>.filled(leaders.size, none)
-  group_led_by[leaders[closing]] = 0
-  for node in nodes {
-    for edge in flow.forward.out_edges(node) {
-      if group_led_by[leaders[edge]] is some(group) {
-        found[group].push(:edge(edge))
-      } else {
-        group_led_by[leaders[edge]] = found.size
-        found.push([:edge(edge)])
+  edges = edges_from_start(flow)
+  for at, edge in edges {
+    invariant group_led_by.size == leaders.size, found.size > 0
+    invariant every group in found { group.size > 0 and is_chain(flow, group) }
+    invariant found[0][0] is :closing
+    invariant every group in found { group[1..].all(link => link is not :closing) }
+    invariant every led in group_led_by { led is not some(group) or 0 <= group < found.size }
+    invariant every leader in 0..leaders.size {
+      every other in 0..leader {
+        group_led_by[leader] is none or group_led_by[leader] != group_led_by[other]
       }
+    }
+
+    invariant every g in 0..found.size {
+      every link in found[g] {
+        flow.has_link(link)
+          and group_led_by[leaders[number_of(flow, link)]] == g
+          and (link is :closing or any done in 0..at { link == :edge(edges[done]) })
+      }
+    }
+
+    invariant every done in 0..at {
+      any group in found { group.has(:edge(edges[done])) }
+    }
+
+    if group_led_by[leaders[edge]] is some(group) {
+      prove every link in found[group] { encloses(flow, link, :edge(edge)) } by {
+        earlier_link_encloses(flow, edges, link, at)
+      }
+
+      found[group].push(:edge(edge))
+    } else {
+      group_led_by[leaders[edge]] = found.size
+      found.push([:edge(edge)])
     }
   }
 
   found
+}
+
+// Every edge, in the order that a search from the start meets them.
+fn edges_from_start(flow: FlowGraph) -> List<Int> {
+  proved require flow.is_all_on_routes()
+  claim never panics
+  claim terminates
+  claim is_search_order(flow, result)
+  claim every edge in 0..flow.edges.size { result.has(edge) }
+
+  var is_seen = List.filled(flow.node_count, false)
+  nodes = flow.forward.graph.mark_reached(edit is_seen, [flow.start], (_, _) => true)
+  prove every e in 0..flow.edges.size {
+    if is_seen[flow.tail(:edge(e))] { is_seen[flow.head(:edge(e))] }
+  }
+
+  proof no_way_in(flow, nodes_where(flow.node_count, node => is_seen.get(node) == false))
+  prove every node in 0..flow.node_count {
+    any at in 0..nodes.size { nodes[at] == node }
+  }
+
+  prove every at in 0..nodes.size {
+    nodes[at] == flow.start or any e in 0..flow.edges.size {
+      flow.head(:edge(e)) == nodes[at]
+        and any earlier in 0..at { nodes[earlier] == flow.tail(:edge(e)) }
+    }
+  }
+
+  var edges = List<Int>()
+  for at, node in nodes {
+    invariant is_search_order(flow, edges)
+    invariant every edge in 0..flow.edges.size {
+      edges.has(edge) == any done in 0..at { nodes[done] == flow.tail(:edge(edge)) }
+    }
+
+    prove node == flow.start or any edge in edges { flow.head(:edge(edge)) == node }
+    leaving = flow.edges_from(node)
+    spec before = edges
+    for done, edge in leaving {
+      invariant edges == before + leaving[..done].map(each => Int(each))
+
+      edges.push(edge)
+    }
+  }
+
+  edges
 }
 
 // A leader for each edge, and then one for the closing link.

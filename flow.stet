@@ -63,9 +63,15 @@ pub fn FlowGraph.new(node_count: Int, edges: [(Int, Int)], start: Int, end: Int)
   }
 
   reversed = edges.map(edge => (edge.1, edge.0))
-  forward = Network.from_edges(node_count, edges) else panic("the edges were checked")
-  backward = Network.from_edges(node_count, reversed) else panic("the edges were checked")
+  forward = network_of(node_count, edges) else panic("the edges were checked")
+  backward = network_of(node_count, reversed) else panic("the edges were checked")
   FlowGraph { node_count, edges, start, end, forward, backward }
+}
+
+fn network_of(node_count: Size, edges: [(Int, Int)]) -> Network? {
+  claim if result is some(network) { network.graph.targets.size == edges.size }
+
+  Network.from_edges(node_count, edges)
 }
 
 // One of the graph's edges, or the closing link that joins the end back to the start. That link is
@@ -105,6 +111,29 @@ pub spec fn FlowGraph.head(self, link: Link) -> Int {
   claim @has_node(result)
 
   if link is :edge(e) and 0 <= e < @edges.size { @edges[e].1 } else { @start }
+}
+
+// The numbers of the edges that leave a node.
+internal inline fn FlowGraph.edges_from(self, node: Size) -> [u32] {
+  require node < @node_count
+  claim every edge in result { edge < @edges.size and @tail(:edge(edge)) == node }
+  claim every edge in 0..@edges.size {
+    if @tail(:edge(edge)) == node {
+      any at in 0..result.size { result[at] == edge }
+    }
+  }
+
+  claim every later in 0..result.size {
+    every earlier in 0..later { result[earlier] != result[later] }
+  }
+
+  prove every at in 0..@forward.out_edges(node).size {
+    place_of(@forward, @edges, @forward.out_edges(node)[at]) == @forward.graph.first_edge(node) + at
+  } by {
+    lists_edges_once(@forward, @edges, node, at)
+  }
+
+  @forward.out_edges(node)
 }
 
 pub spec data Path { links: List<Link> }

@@ -101,7 +101,7 @@ fn Layout.add_own_nodes(
 
   var inner = List<(Int, Int)>(), at = first
   while at < @order.size {
-    for edge in flow.forward.out_edges(@order[at]) {
+    for edge in flow.edges_from(@order[at]) {
       group = chain_from[edge] else continue  // Only the region's exit starts no chain.
       inner.push((edge, group))
       @adopt(flow.target(last_link(groups[group])), id)

@@ -7,6 +7,8 @@ import ./cycles
 import ./flow
 import ./kinds
 import ./nesting
+import ./proofs/between
+import ./proofs/cuts
 
 pub type Boundary = flow.Boundary
 pub type FlowGraph = flow.FlowGraph
@@ -19,7 +21,39 @@ pub type Strays = flow.Strays
 // Sorts every link into a group with those that lie on exactly the same cycles. Each group is in
 // the order that a route first takes its links, and the first group begins with the closing link.
 pub fn cycle_groups(graph: FlowGraph) -> List<List<Link>> fails Strays {
+  claim never panics
+  claim terminates
   claim succeeds == graph.is_all_on_routes()
+
+  // Each link is listed once.
+  claim if succeeds {
+    (every link: Link {
+      graph.has_link(link) == any group in result { group.has(link) }
+    }) and every group in result { group.size > 0 and flow.has_no_repeats(group) }
+  }
+
+  // Two links are in the same group exactly when they lie on the same cycles.
+  claim if succeeds {
+    every g in 0..result.size {
+      every h in 0..result.size {
+        every a in result[g] {
+          every b in result[h] { graph.are_on_same_cycles(a, b) == (g == h) }
+        }
+      }
+    }
+  }
+
+  claim if succeeds { between.are_chains(graph, result) }
+
+  prove every a: Link {
+    every b: Link {
+      if graph.is_all_on_routes() and graph.has_link(a) and graph.has_link(b) {
+        graph.are_on_same_cycles(a, b) == cuts.is_cut(graph, a, b)
+      }
+    }
+  } by {
+    cuts.same_cycles_are_cuts(graph, a, b)
+  }
 
   strays = graph.strays()
   if not strays.is_empty() { fail strays }

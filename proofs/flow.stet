@@ -5,6 +5,7 @@ part of flow
 // Whether a network holds exactly these edges, under their numbers.
 spec fn indexes(network: Network, edges: [(Int, Int)]) -> Bool {
   network.edge_count == edges.size
+    and network.graph.targets.size == edges.size
     and network.has_only_edges(edges, false)
     and every e in 0..edges.size { network.has_numbered_edge(edges[e].0, edges[e].1, e) }
 }
@@ -109,5 +110,57 @@ pub proof fn no_way_out(flow: FlowGraph, set: NodeSet) {
         every at in 0..route.nodes.size { set.has(route.nodes[at]) }
       }
     }
+  }
+}
+
+// Where a network keeps an edge.
+spec fn place_of(network: Network, edges: [(Int, Int)], edge: Int) -> Int {
+  opaque
+  (source, _) = edges.get(edge) else return 0
+  if not 0 <= source < network.graph.node_count { return 0 }
+  network.graph.first_edge(source) + (network.out_edges(source).find_where(e => e == edge) else 0)
+}
+
+proof fn place_holds_edge(network: Network, edges: [(Int, Int)], edge: Int) {
+  require indexes(network, edges), 0 <= edge < edges.size
+  claim 0 <= place_of(network, edges, edge) < edges.size
+  claim every node in 0..network.graph.node_count {
+    every at in 0..network.out_edges(node).size {
+      if place_of(network, edges, edge) == network.graph.first_edge(node) + at {
+        network.out_edges(node)[at] == edge
+      }
+    }
+  }
+
+  unfold place_of(network, edges, edge)
+  prove any number in network.out_edges(edges[edge].0) { number == edge }
+}
+
+// A network has just as many places as there are edges, so it can't list one twice.
+proof fn lists_edges_once(network: Network, edges: [(Int, Int)], node: Size, at: Int) {
+  require indexes(network, edges), node < network.graph.node_count
+  require 0 <= at < network.out_edges(node).size
+  claim place_of(network, edges, network.out_edges(node)[at]) == network.graph.first_edge(node) + at
+
+  prove every a in 0..edges.size {
+    every b in 0..a { place_of(network, edges, a) != place_of(network, edges, b) }
+  } by {
+    place_holds_edge(network, edges, a)
+    unfold place_of(network, edges, b)
+    prove any number in network.out_edges(edges[b].0) { number == b }
+  }
+
+  prove every e in 0..edges.size { 0 <= place_of(network, edges, e) < edges.size } by {
+    place_holds_edge(network, edges, e)
+  }
+
+  pigeonhole_in_range(range_list(0, edges.size), e => place_of(network, edges, e), 0, edges.size)
+  place = network.graph.first_edge(node) + at
+  prove 0 <= place < edges.size
+  prove any e in 0..edges.size { place_of(network, edges, e) == place }
+  prove every e in 0..edges.size {
+    if place_of(network, edges, e) == place { network.out_edges(node)[at] == e }
+  } by {
+    place_holds_edge(network, edges, e)
   }
 }
