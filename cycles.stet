@@ -11,7 +11,7 @@ part proofs/search, proofs/leaders, proofs/groups
 
 import graph { Network }
 import ./flow { FlowGraph, Link, NodeSet, no_way_in, nodes_where }
-import ./proofs/between { are_chains, encloses, is_chain }
+import ./proofs/chains { are_chains, encloses, is_chain }
 import ./proofs/cuts
 
 pub fn groups(flow: FlowGraph) -> List<List<Link>> {

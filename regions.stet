@@ -7,7 +7,7 @@ import ./cycles
 import ./flow
 import ./kinds
 import ./nesting
-import ./proofs/between
+import ./proofs/chains
 import ./proofs/cuts
 
 pub type Boundary = flow.Boundary
@@ -43,7 +43,7 @@ pub fn cycle_groups(graph: FlowGraph) -> List<List<Link>> fails Strays {
     }
   }
 
-  claim if succeeds { between.are_chains(graph, result) }
+  claim if succeeds { chains.are_chains(graph, result) }
 
   prove every a: Link {
     every b: Link {

@@ -161,3 +161,78 @@ pub proof fn same_cycles_are_cuts(flow: FlowGraph, a: Link, b: Link) {
     }
   }
 }
+
+pub proof fn cuts_join(flow: FlowGraph, a: Link, b: Link, c: Link) {
+  require is_cut(flow, a, b)
+  claim is_cut(flow, b, a)
+  claim is_cut(flow, a, c) == is_cut(flow, b, c)
+
+  unfold is_cut(flow, a, b)
+  unfold is_cut(flow, b, a)
+  unfold is_cut(flow, a, c)
+  unfold is_cut(flow, b, c)
+  prove every one: NodeSet {
+    every other: NodeSet {
+      if cuts_off(flow, a, b, one) and flow.has_link(c) {
+        (not cuts_off(flow, a, c, other) or is_cut(flow, b, c))
+          and (not cuts_off(flow, b, c, other) or is_cut(flow, a, c))
+      }
+    }
+  } by {
+    difference = nodes_where(flow.node_count, node => one.has(node) != other.has(node))
+    if cuts_off(flow, a, c, other) { is_cut_by(flow, b, c, difference) }
+    if cuts_off(flow, b, c, other) { is_cut_by(flow, a, c, difference) }
+  }
+}
+
+// With no strays, a set that any link crosses is crossed by a second.
+proof fn no_link_crosses_alone(flow: FlowGraph, lone: Link, set: NodeSet) {
+  require flow.is_all_on_routes(), flow.has_link(lone)
+  require every link: Link {
+    if flow.has_link(link) and link != lone { set.has(flow.tail(link)) == set.has(flow.head(link)) }
+  }
+
+  claim every node in 0..flow.node_count { set.has(node) == set.has(flow.start) }
+
+  all_or_nothing(
+    flow,
+    nodes_where(flow.node_count, node => set.has(node) == set.has(flow.head(lone))),
+  )
+}
+
+// Both links of a cut are on the same side of any cut that's on other cycles.
+pub proof fn cuts_do_not_cross(
+  flow: FlowGraph,
+  a: Link,
+  b: Link,
+  one: NodeSet,
+  c: Link,
+  d: Link,
+  other: NodeSet,
+) {
+  require flow.is_all_on_routes(), [a, b, c, d].all(link => flow.has_link(link))
+  require cuts_off(flow, a, b, one), cuts_off(flow, c, d, other), not is_cut(flow, a, c)
+  claim a != c, a != d, b != c, b != d
+  claim one.has(flow.head(c)) == one.has(flow.head(d))
+
+  is_cut_by(flow, a, b, one)
+  is_cut_by(flow, c, d, other)
+  cuts_join(flow, a, b, c)
+  cuts_join(flow, c, d, a)
+  cuts_join(flow, c, d, b)
+  cuts_join(flow, a, b, a)
+  if is_cut(flow, c, b) { cuts_join(flow, c, b, a) }
+  prove a != c, a != d, b != c, b != d
+  if one.has(flow.head(c)) == one.has(flow.head(d)) { return }
+
+  // Of the four corners that the two sets make, this one is next to `c` and away from `a`.
+  corner = nodes_where(flow.node_count, node => {
+    one.has(node) == one.has(flow.head(c)) and other.has(node) != other.has(flow.head(a))
+  })
+
+  if other.has(flow.head(a)) == other.has(flow.head(b)) {
+    no_link_crosses_alone(flow, c, corner)
+  } else {
+    is_cut_by(flow, b, c, corner)
+  }
+}

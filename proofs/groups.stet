@@ -23,11 +23,11 @@ proof fn earlier_link_encloses(flow: FlowGraph, edges: [Int], link: Link, at: In
   claim encloses(flow, link, :edge(edges[at]))
 
   later = Link.edge(edges[at])
-  between.cut_encloses(flow, link, later)
+  chains.cut_encloses(flow, link, later)
   if encloses(flow, later, link) {
     unfold encloses(flow, later, link)
     prove every earlier in 0..at {
-      not between.between(flow, later, link).has(flow.tail(:edge(edges[earlier])))
+      not chains.between(flow, later, link).has(flow.tail(:edge(edges[earlier])))
     }
   }
 }
