@@ -30,18 +30,16 @@ pub data Layout {
   owners: List<Int>,      // The smallest region that holds each node.
 }
 
-// A region that's yet to be added, which runs from the first link of its chain to the last.
-data Pending { chain: [Link], parent: Int? }
+// Links that a route takes in order. A region runs from the first to the last.
+data Chain { links: [Link] }
 
 const no_owner = -1
 
-pub fn lay_out(flow: FlowGraph, groups: [List<Link>]) -> Layout {
-  var chain_from = List<Int?>.filled(flow.edges.size, none)
-  for at, group in groups {
-    if group[0] is :edge(edge) { chain_from[edge] = at }
-  }
+// The limit of a region whose descendants are still being added.
+const unfinished = 1 << 31
 
-  outermost = groups[0] + [Link.closing]
+pub fn lay_out(flow: FlowGraph, groups: [List<Link>]) -> Layout {
+  group_from = groups_by_first_edge(flow, groups)
   var layout = Layout {
     regions: [],
     order: [],
@@ -49,83 +47,128 @@ pub fn lay_out(flow: FlowGraph, groups: [List<Link>]) -> Layout {
     owners: List.filled(flow.node_count, no_owner),
   }
 
-  var stack: List<Pending> = [Pending { chain: outermost, parent: none }]
-  while stack.pop() is some(Pending { chain, parent }) {
-    id = layout.add_region(chain[0], last_link(chain), parent)
-
-    // Children are pushed last first, so that they're numbered in order.
-    if chain.size > 2 {
-      for at in reverse 0..chain.size - 1 {
-        stack.push(Pending { chain: chain[at..at + 2], parent: id })
-      }
+  // For each region, the chains that are to be its children.
+  outermost = groups[0] + [Link.closing]
+  var plans: List<List<Chain>> = [layout.add_region(flow, groups, group_from, outermost, none)]
+  var id = 0
+  loop {
+    done = layout.regions[id].children.size
+    if done < plans[id].size {
+      links = plans[id][done].links
+      layout.regions[id].children.push(plans.size)
+      plans.push(layout.add_region(flow, groups, group_from, links, id))
+      id = plans.size - 1
     } else {
-      inner = layout.add_own_nodes(flow, groups, chain_from)
-      layout.regions[id].kind = layout.skeleton(id, flow, groups, inner).kind()
-      for _, group in reverse inner {
-        if groups[group].size > 1 { stack.push(Pending { chain: groups[group], parent: id }) }
-      }
+      layout.regions[id].limit = layout.order.size
+      id = layout.regions[id].parent else return layout
     }
   }
-
-  layout.stretch_over_children()
-  layout
 }
 
-fn Layout.add_region(edit self, entry: Link, exit: Link, parent: Int?) -> Int {
-  id = @regions.size
-  @regions.push(Region {
-    kind: :sequence,
-    entry,
-    exit,
-    parent,
-    children: [],
-    first: @order.size,
-    limit: @order.size,
-  })
+fn groups_by_first_edge(flow: FlowGraph, groups: [List<Link>]) -> List<Int?> {
+  var group_from = List<Int?>.filled(flow.edges.size, none)
+  for at, group in groups {
+    if group[0] is :edge(edge) { group_from[edge] = at }
+  }
 
-  if parent is some(outer) { @regions[outer].children.push(id) }
-  id
+  group_from
 }
 
-// Gives the newest region the nodes that are in none of its children, by searching from its entry
-// and jumping over each chain. Returns those chains' groups, in the order of their first edges.
+// Adds a chain's region with just its own nodes, and returns the chains of its children.
+fn Layout.add_region(
+  edit self,
+  flow: FlowGraph,
+  groups: [List<Link>],
+  group_from: [Int?],
+  links: [Link],
+  parent: Int?,
+) -> List<Chain> {
+  from groups, links
+
+  entry = links[0]
+  exit = last_link(links)
+  first = @order.size
+  var kind = Kind.sequence, plan = List<Chain>()
+  if links.size > 2 {
+    plan = steps_of(links)
+  } else {
+    inner = @add_own_nodes(flow, groups, group_from, entry)
+    kind = @skeleton(flow, groups, inner, entry, exit, first).kind()
+    plan = chains_of(groups, inner)
+  }
+
+  @regions.push(Region { kind, entry, exit, parent, children: [], first, limit: unfinished })
+  plan
+}
+
+fn steps_of(links: [Link]) -> List<Chain> {
+  var plan = List<Chain>()
+  for at in 0..links.size - 1 { plan.push(Chain { links: links[at..at + 2] }) }
+  plan
+}
+
+// A group of one link has no region.
+fn chains_of(groups: [List<Link>], inner: [Int]) -> List<Chain> {
+  var plan = List<Chain>()
+  for group in inner {
+    if groups[group].size > 1 { plan.push(Chain { links: groups[group] }) }
+  }
+
+  plan
+}
+
+// Gives the next region the nodes that are in none of its children, by searching from its entry and
+// jumping over each chain. Returns those chains' groups, in the order of their first edges.
 fn Layout.add_own_nodes(
   edit self,
   flow: FlowGraph,
   groups: [List<Link>],
-  chain_from: [Int?],
+  group_from: [Int?],
+  entry: Link,
 ) -> List<Int> {
-  id = @regions.size - 1
   first = @order.size
-  @adopt(flow.target(@regions[id].entry), id)
+  @adopt(flow.target(entry))
 
   var inner = List<(Int, Int)>(), at = first
   while at < @order.size {
     for edge in flow.edges_from(@order[at]) {
-      group = chain_from[edge] else continue  // Only the region's exit starts no chain.
+      group = group_from[edge] else continue  // Only the region's exit starts no chain.
       inner.push((edge, group))
-      @adopt(flow.target(last_link(groups[group])), id)
+      @adopt(flow.target(last_link(groups[group])))
     }
 
     at += 1
   }
 
-  @order[first..].sort()
-  for position in first..@order.size { @positions[@order[position]] = position }
-  @regions[id].limit = @order.size
+  @sort_order_from(first)
   inner.sort()
   inner.map(((_, group)) => group)
 }
 
-fn Layout.adopt(edit self, node: Int, id: Int) {
+// Gives a node to the next region, unless it has an owner already.
+fn Layout.adopt(edit self, node: Int) {
   if @owners[node] != no_owner { return }
-  @owners[node] = id
+  @owners[node] = @regions.size
+  @positions[node] = @order.size
   @order.push(node)
 }
 
-// The region must have just its own nodes so far, and `inner` are the groups that run between them.
-fn Layout.skeleton(self, id: Int, flow: FlowGraph, groups: [List<Link>], inner: [Int]) -> Skeleton {
-  Region { entry, exit, first, limit, .. } = @regions[id]
+fn Layout.sort_order_from(edit self, first: Size) {
+  @order[first..].sort()
+  for position in first..@order.size { @positions[@order[position]] = position }
+}
+
+// A region's own nodes must be the last in `order`, from `first` on, and `inner` are the groups
+// that run between them.
+fn Layout.skeleton(
+  self,
+  flow: FlowGraph,
+  groups: [List<Link>],
+  inner: [Int],
+  entry: Link,
+  exit: Link,
+  first: Size,
+) -> Skeleton {
   edges = inner.map(group => {
     source = flow.source(groups[group][0])
     target = flow.target(last_link(groups[group]))
@@ -134,14 +177,7 @@ fn Layout.skeleton(self, id: Int, flow: FlowGraph, groups: [List<Link>], inner: 
 
   start = @positions[flow.target(entry)] - first
   end = @positions[flow.source(exit)] - first
-  Skeleton { node_count: limit - first, edges, start, end }
+  Skeleton { node_count: @order.size - first, edges, start, end }
 }
 
-fn last_link(chain: [Link]) -> Link { chain[chain.size - 1] }
-
-// Extends each region from its own nodes to the end of its last child's.
-fn Layout.stretch_over_children(edit self) {
-  for id in reverse 0..@regions.size {
-    if @regions[id].children.last() is some(child) { @regions[id].limit = @regions[child].limit }
-  }
-}
+fn last_link(links: [Link]) -> Link { links[links.size - 1] }
