@@ -66,7 +66,7 @@ spec fn is_nested(regions: [Region], node_count: Int) -> Bool {
 }
 
 // Whether a region is inside its parent, and after all the regions that are listed between them.
-spec fn fits_in_parent(regions: [Region], id: Int) -> Bool {
+pub spec fn fits_in_parent(regions: [Region], id: Int) -> Bool {
   0 <= id < regions.size
     and regions[id].parent is some(parent)
     and 0 <= parent < id

@@ -3,8 +3,14 @@
 // Each group is a *chain*: a route takes its links in order, and there's a region between each link
 // and the next. A chain with several regions gets one more that holds them all.
 
-import ./flow { FlowGraph, Link }
+part proofs/plans, proofs/walk
+
+import ./audit
+import ./flow { FlowGraph, Link, NodeSet, nodes_where }
 import ./kinds { Kind, Skeleton }
+import ./proofs/chains { are_chains, between, encloses }
+import ./proofs/own { first_of, is_inner, is_own, last_of }
+import ./proofs/steps { are_apart, is_inside, is_run, is_step, is_subset }
 
 // A part of the graph with one way in and one way out. `parent` and `children` are regions' ids. A
 // sequence's children are in the order that they run, and others are in the order of their entries'
@@ -39,6 +45,10 @@ const no_owner = -1
 const unfinished = 1 << 31
 
 pub fn lay_out(flow: FlowGraph, groups: [List<Link>]) -> Layout {
+  proved require are_chains(flow, groups)
+  claim is_complete(flow, result)
+
+  proof steps.outermost_is_run(flow, groups)
   group_from = groups_by_first_edge(flow, groups)
   var layout = Layout {
     regions: [],
@@ -49,25 +59,54 @@ pub fn lay_out(flow: FlowGraph, groups: [List<Link>]) -> Layout {
 
   // For each region, the chains that are to be its children.
   outermost = groups[0] + [Link.closing]
+  spec empty = layout
   var plans: List<List<Chain>> = [layout.add_region(flow, groups, group_from, outermost, none)]
+  proof walk_begins(flow, empty, layout, span_of(outermost), plans[0])
   var id = 0
   loop {
+    invariant is_walking(flow, layout, plans, id)
+    decreases (work_left(flow, layout, id), id)
+
+    proof walk_is_ready(flow, layout, plans, id)
+    spec before = layout
     done = layout.regions[id].children.size
     if done < plans[id].size {
-      links = plans[id][done].links
       layout.regions[id].children.push(plans.size)
-      plans.push(layout.add_region(flow, groups, group_from, links, id))
-      id = plans.size - 1
+      spec linked = layout
+      plan = layout.add_region(flow, groups, group_from, plans[id][done].links, id)
+      proof walk_goes_down(flow, before, linked, layout, plans, id, plan)
+      id = plans.size
+      plans.push(plan)
     } else {
       layout.regions[id].limit = layout.order.size
+      proof walk_goes_up(flow, before, layout, plans, id)
       id = layout.regions[id].parent else return layout
     }
   }
 }
 
 fn groups_by_first_edge(flow: FlowGraph, groups: [List<Link>]) -> List<Int?> {
+  proved require are_chains(flow, groups)
+  claim marks_groups(flow, groups, result)
+
+  prove every g in 0..groups.size { flow.has_link(groups[g][0]) }
+  prove every g in 0..groups.size {
+    every h in 0..g { groups[g][0] != groups[h][0] }
+  } by {
+    steps.group_has_its_cuts(flow, groups, g)
+  }
+
   var group_from = List<Int?>.filled(flow.edges.size, none)
   for at, group in groups {
+    invariant group_from.size == flow.edges.size
+    invariant every edge in 0..group_from.size {
+      group_from[edge] is not some(g) or first_of(groups, g) == :edge(edge)
+    }
+
+    invariant every g in 0..at {
+      first_of(groups, g) is not :edge(edge) or group_from[edge] == g
+    }
+
     if group[0] is :edge(edge) { group_from[edge] = at }
   }
 
@@ -84,6 +123,9 @@ fn Layout.add_region(
   parent: Int?,
 ) -> List<Chain> {
   from groups, links
+  proved require marks_groups(flow, groups, group_from), is_run(flow, links)
+  proved require is_placed(self, flow.node_count), is_unowned(flow, self, span_of(links))
+  claim was_added(flow, old self, self, span_of(links), parent, result)
 
   entry = links[0]
   exit = last_link(links)
@@ -91,10 +133,12 @@ fn Layout.add_region(
   var kind = Kind.sequence, plan = List<Chain>()
   if links.size > 2 {
     plan = steps_of(links)
+    proof row_is_plan(flow, links, plan)
   } else {
-    inner = @add_own_nodes(flow, groups, group_from, entry)
+    inner = @add_own_nodes(flow, groups, group_from, entry, proof_only(exit))
     kind = @skeleton(flow, groups, inner, entry, exit, first).kind()
     plan = chains_of(groups, inner)
+    proof inner_groups_are_plan(flow, groups, Span { entry, exit }, inner, plan)
   }
 
   @regions.push(Region { kind, entry, exit, parent, children: [], first, limit: unfinished })
@@ -102,6 +146,10 @@ fn Layout.add_region(
 }
 
 fn steps_of(links: [Link]) -> List<Chain> {
+  proved require links.size > 0
+  claim result.size == links.size - 1
+  claim every at in 0..result.size { result[at].links == links[at..at + 2] }
+
   var plan = List<Chain>()
   for at in 0..links.size - 1 { plan.push(Chain { links: links[at..at + 2] }) }
   plan
@@ -109,8 +157,19 @@ fn steps_of(links: [Link]) -> List<Chain> {
 
 // A group of one link has no region.
 fn chains_of(groups: [List<Link>], inner: [Int]) -> List<Chain> {
+  proved require every group in inner { 0 <= group < groups.size }
+  claim result.size == with_regions(groups, inner).size
+  claim every at in 0..result.size {
+    groups.get(with_regions(groups, inner)[at]) == result[at].links
+  }
+
   var plan = List<Chain>()
-  for group in inner {
+  for done, group in inner {
+    invariant plan.size == with_regions(groups, inner[..done]).size
+    invariant every at in 0..plan.size {
+      groups.get(with_regions(groups, inner[..done])[at]) == plan[at].links
+    }
+
     if groups[group].size > 1 { plan.push(Chain { links: groups[group] }) }
   }
 
@@ -125,14 +184,47 @@ fn Layout.add_own_nodes(
   groups: [List<Link>],
   group_from: [Int?],
   entry: Link,
+  exit: ProofOnly<Link>,
 ) -> List<Int> {
+  spec step = Span { entry, exit }
+  proved require marks_groups(flow, groups, group_from), is_step(flow, entry, exit)
+  proved require is_placed(self, flow.node_count), is_unowned(flow, self, step)
+  claim never panics
+  claim terminates
+  claim adopted_all(flow, old self, self, step), are_inner(flow, groups, step, result)
+
   first = @order.size
+  proof own.ends_are_own(flow, entry, exit)
   @adopt(flow.target(entry))
 
   var inner = List<(Int, Int)>(), at = first
   while at < @order.size {
-    for edge in flow.edges_from(@order[at]) {
+    invariant adopted(flow, old self, self, step), first <= at <= @order.size
+    invariant @is_owned(flow.head(entry))
+    invariant are_met(flow, groups, self, step, inner), has_no_repeated_group(inner)
+    invariant every (_, g) in inner { @positions[flow.tail(first_of(groups, g))] < at }
+    invariant has_met_before(flow, groups, self, step, inner, at)
+    decreases flow.node_count - at
+
+    node = @order[at]
+    leaving = flow.edges_from(node)
+    for done, edge in leaving {
+      invariant adopted(flow, old self, self, step), at < @order.size, @order[at] == node
+      invariant @is_owned(flow.head(entry))
+      invariant are_met(flow, groups, self, step, inner), has_no_repeated_group(inner)
+      invariant every (met, g) in inner {
+        @positions[flow.tail(first_of(groups, g))] < at
+          or any earlier in 0..done { leaving[earlier] == met }
+      }
+
+      invariant has_met_before(flow, groups, self, step, inner, at)
+      invariant every earlier in 0..done {
+        group_from[leaving[earlier]] is not some(g) or any pair in inner { pair.1 == g }
+      }
+
+      proof own.edge_starts_group(flow, groups, entry, exit, :edge(edge))
       group = group_from[edge] else continue  // Only the region's exit starts no chain.
+      proof own.inner_group_returns(flow, groups, entry, exit, group)
       inner.push((edge, group))
       @adopt(flow.target(last_link(groups[group])))
     }
@@ -140,6 +232,17 @@ fn Layout.add_own_nodes(
     at += 1
   }
 
+  spec found = nodes_where(flow.node_count, node => @is_owned(node) and step.owns(flow, node))
+  prove every g in 0..groups.size {
+    if is_inner(flow, groups, entry, exit, g) and found.has(flow.tail(first_of(groups, g))) {
+      found.has(flow.head(last_of(groups, g)))
+    }
+  } by {
+    own.inner_group_returns(flow, groups, entry, exit, g)
+  }
+
+  proof own.search_finds_own_nodes(flow, groups, entry, exit, found)
+  prove every node in 0..flow.node_count { found.has(node) == step.owns(flow, node) }
   @sort_order_from(first)
   inner.sort()
   inner.map(((_, group)) => group)
@@ -154,8 +257,43 @@ fn Layout.adopt(edit self, node: Int) {
 }
 
 fn Layout.sort_order_from(edit self, first: Size) {
+  proved require is_placed(self, @owners.size), first <= @order.size
+  claim never panics
+  claim is_placed(self, @owners.size), @order.size == old @order.size
+  claim every node in 0..@owners.size {
+    if @is_owned(node) and (old @positions)[node] >= first {
+      @positions[node] >= first
+    } else {
+      @positions[node] == (old @positions)[node]
+    }
+  }
+
+  claim every later in first..@order.size {
+    every earlier in first..later { @order[earlier] <= @order[later] }
+  }
+
   @order[first..].sort()
-  for position in first..@order.size { @positions[@order[position]] = position }
+  prove every at in first..@order.size { @is_owned(@order[at]) and @positions[@order[at]] >= first }
+  prove every later in first..@order.size {
+    every earlier in first..later { @order[earlier] != @order[later] }
+  }
+
+  prove every node in 0..@owners.size {
+    if @is_owned(node) and @positions[node] >= first {
+      any at in first..@order.size { @order[at] == node }
+    }
+  }
+
+  for position in first..@order.size {
+    invariant @positions.size == @owners.size
+    invariant every done in first..position { @positions[@order[done]] == done }
+    invariant every node in 0..@owners.size {
+      (@is_owned(node) and (old @positions)[node] >= first)
+        or @positions[node] == (old @positions)[node]
+    }
+
+    @positions[@order[position]] = position
+  }
 }
 
 // A region's own nodes must be the last in `order`, from `first` on, and `inner` are the groups
