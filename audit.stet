@@ -1,5 +1,5 @@
-// Checks a finished layout against the graph, in linear time. The search that made the layout isn't
-// proved, but a layout that passes this check is proved to be sound.
+// Checks a finished layout against the graph, in linear time. Every layout that the search makes is
+// proved to pass, so this is a second line of defense, for when the search is being changed.
 
 part proofs/audit
 
@@ -16,7 +16,9 @@ pub spec fn is_sound(flow: FlowGraph, layout: Layout) -> Bool {
 }
 
 pub fn passes(flow: FlowGraph, layout: Layout) -> Bool {
-  claim if result { is_sound(flow, layout) }
+  claim never panics
+  claim terminates
+  claim result == is_sound(flow, layout)
 
   check_order(layout, flow.node_count)
     and check_nesting(layout.regions, flow.node_count)
@@ -44,7 +46,7 @@ spec fn is_in_order(layout: Layout, node_count: Int) -> Bool {
 }
 
 fn check_order(layout: Layout, node_count: Int) -> Bool {
-  claim if result { is_in_order(layout, node_count) }
+  claim result == is_in_order(layout, node_count)
 
   Layout { order, positions, .. } = layout
   if order.size != node_count or positions.size != node_count { return false }
@@ -76,7 +78,7 @@ pub spec fn fits_in_parent(regions: [Region], id: Int) -> Bool {
 }
 
 fn check_nesting(regions: [Region], node_count: Int) -> Bool {
-  claim if result { is_nested(regions, node_count) }
+  claim result == is_nested(regions, node_count)
 
   root = regions.first() else return false
   if root.first != 0 or root.limit != node_count or root.parent is not none { return false }
@@ -93,6 +95,8 @@ fn check_nesting(regions: [Region], node_count: Int) -> Bool {
     var earlier = id - 1
     while earlier > parent {
       invariant every between in earlier + 1..id { regions[between].limit <= region.first }
+      invariant earlier < id
+      decreases earlier
 
       if regions[earlier].limit > region.first { return false }
       earlier = regions[earlier].parent else return false
@@ -119,7 +123,7 @@ fn is_last_to_cover(regions: [Region], id: Int, position: Int) -> Bool {
 
 fn check_owners(layout: Layout, node_count: Int) -> Bool {
   proved require is_in_order(layout, node_count)
-  claim if result { has_owners(layout, node_count) }
+  claim result == has_owners(layout, node_count)
 
   if layout.owners.size != node_count { return false }
   for node, owner in layout.owners {
@@ -171,7 +175,7 @@ spec fn has_ways(flow: FlowGraph, layout: Layout) -> Bool {
 }
 
 fn check_ways(flow: FlowGraph, layout: Layout) -> Bool {
-  claim if result { has_ways(flow, layout) }
+  claim result == has_ways(flow, layout)
 
   layout.regions.all(region => {
     crosses(flow, layout, region.entry, :inward, region)
@@ -196,7 +200,7 @@ spec fn has_no_other_ways(flow: FlowGraph, layout: Layout) -> Bool {
 
 fn check_no_other_ways(flow: FlowGraph, layout: Layout) -> Bool {
   proved require is_well_formed(layout, flow.node_count)
-  claim if result { has_no_other_ways(flow, layout) }
+  claim result == has_no_other_ways(flow, layout)
 
   for e in 0..flow.edges.size {
     if not check_declared(flow, layout, :edge(e), :inward) { return false }
@@ -211,7 +215,7 @@ fn check_no_other_ways(flow: FlowGraph, layout: Layout) -> Bool {
 // links, so all the climbs together take linear time.
 fn check_declared(flow: FlowGraph, layout: Layout, link: Link, direction: Direction) -> Bool {
   proved require is_well_formed(layout, flow.node_count), is_link(flow, link)
-  claim if result { is_declared(flow, layout, link, direction) }
+  claim result == is_declared(flow, layout, link, direction)
 
   regions = layout.regions
   node = inner_node(flow, link, direction)
@@ -225,6 +229,8 @@ fn check_declared(flow: FlowGraph, layout: Layout, link: Link, direction: Direct
     invariant every later in id + 1..regions.size {
       if regions[later].covers(inner) { way(regions[later], direction) == link }
     }
+
+    decreases id
 
     if way(regions[id], direction) != link { return false }
     id = regions[id].parent else return true

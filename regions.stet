@@ -86,6 +86,8 @@ pub fn analyze(take graph: FlowGraph) -> Tree fails Strays {
   claim if succeeds { identical(result.graph, graph) }
 
   layout = nesting.lay_out(graph, cycle_groups(graph))
+  proof audit.complete_layout_is_sound(graph, layout)
+  prove audit.passes(graph, layout)
   if not audit.passes(graph, layout) { panic("the regions that were found failed their audit") }
   nesting.Layout { regions, order, positions, owners } = take layout
   Tree { graph, regions, order, positions, owners }

@@ -55,3 +55,20 @@ pub proof fn ways_are_the_only_ones(flow: FlowGraph, layout: Layout, id: Int) {
       == crosses(flow, layout, link, :outward, layout.regions[id])
   }
 }
+
+// The search's layouts all pass, since each region's range has just the nodes between its links.
+pub proof fn complete_layout_is_sound(flow: FlowGraph, layout: Layout) {
+  require nesting.is_complete(flow, layout)
+  claim is_sound(flow, layout)
+
+  prove every id in 0..layout.regions.size {
+    every link: Link {
+      crosses(flow, layout, link, :inward, layout.regions[id]) == (link == layout.regions[id].entry)
+        and crosses(flow, layout, link, :outward, layout.regions[id])
+          == (link == layout.regions[id].exit)
+    }
+  } by {
+    nesting.range_is_between(flow, layout, id)
+    prove flow.has_link(link) == is_link(flow, link)
+  }
+}

@@ -382,3 +382,18 @@ proof fn walk_goes_up(
     prove every other in 0..plans.size { after.child_spans(other) == spans_of(plans[other]) }
   }
 }
+
+pub proof fn range_is_between(flow: FlowGraph, layout: Layout, id: Int) {
+  require is_complete(flow, layout), 0 <= id < layout.regions.size
+  claim chains.bounds(
+    flow,
+    layout.regions[id].entry,
+    layout.regions[id].exit,
+    layout.span(id).nodes(flow),
+  )
+  claim every node in 0..flow.node_count {
+    layout.span(id).nodes(flow).has(node) == layout.regions[id].covers(layout.positions[node])
+  }
+
+  unfold encloses(flow, layout.regions[id].entry, layout.regions[id].exit)
+}
