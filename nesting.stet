@@ -296,8 +296,8 @@ fn Layout.sort_order_from(edit self, first: Size) {
   }
 }
 
-// A region's own nodes must be the last in `order`, from `first` on, and `inner` are the groups
-// that run between them.
+// A region's own nodes are the last in `order`, from `first` on, and `inner` are the groups that
+// run between them.
 fn Layout.skeleton(
   self,
   flow: FlowGraph,
@@ -307,6 +307,28 @@ fn Layout.skeleton(
   exit: Link,
   first: Size,
 ) -> Skeleton {
+  spec step = Span { entry, exit }
+  proved require are_chains(flow, groups),
+    is_step(flow, entry, exit),
+    are_inner(flow, groups, step, inner)
+  proved require is_placed(self, flow.node_count), first <= @order.size
+  proved require every node in 0..flow.node_count {
+    step.owns(flow, node) == (@is_owned(node) and @positions[node] >= first)
+  }
+
+  claim never panics
+  claim result.is_valid(), is_drawn_from(flow, groups, step, inner, @order[first..], result)
+
+  proof own.ends_are_own(flow, entry, exit)
+  prove every g in inner {
+    flow.has_link(first_of(groups, g))
+      and flow.has_link(last_of(groups, g))
+      and groups[g].size > 0
+      and step.owns(flow, flow.head(last_of(groups, g)))
+  } by {
+    own.inner_group_returns(flow, groups, entry, exit, g)
+  }
+
   edges = inner.map(group => {
     source = flow.source(groups[group][0])
     target = flow.target(last_link(groups[group]))

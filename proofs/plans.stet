@@ -310,3 +310,24 @@ spec fn has_met_before(
     }
   }
 }
+
+// Whether a skeleton numbers a step's own nodes as a list does, and has an edge for each inner
+// group.
+spec fn is_drawn_from(
+  flow: FlowGraph,
+  groups: [List<Link>],
+  step: Span,
+  inner: [Int],
+  nodes: [Int],
+  skeleton: Skeleton,
+) -> Bool {
+  skeleton.is_valid()
+    and nodes.size == skeleton.node_count
+    and nodes[skeleton.start] == flow.head(step.entry)
+    and nodes[skeleton.end] == flow.tail(step.exit)
+    and skeleton.edges.size == inner.size
+    and every at in 0..inner.size {
+      nodes[skeleton.edges[at].0] == flow.tail(first_of(groups, inner[at]))
+        and nodes[skeleton.edges[at].1] == flow.head(last_of(groups, inner[at]))
+    }
+}
