@@ -1,7 +1,7 @@
 // Labels a region by its shape. A label is about the region's own nodes, so a choice with a loop in
 // one of its branches is still a choice.
 
-part proofs/kinds
+part proofs/kinds, proofs/tangles
 
 // A sequence is two or more regions in a row, or a lone node. A choice is branches that part and
 // meet again, and a loop can repeat. Either may be several that are nested or in a row, if they
@@ -34,8 +34,64 @@ pub spec fn Skeleton.can_repeat(self) -> Bool {
   not any order: Order { @runs_forward_in(order) }
 }
 
+// When a point of an undirected graph is removed, and the two neighbors that it can have by then,
+// which are joined in its place. An end only counts if it's a point that's removed later.
+pub spec data Bypass { turn: Int, ends: (Int, Int) }
+
+// A way to remove all of a graph's points.
+pub spec data Reduction { bypasses: List<Bypass> }
+
+pub spec fn Reduction.is_end(self, point: Int, end: Int) -> Bool {
+  0 <= point < @bypasses.size
+    and 0 <= end < @bypasses.size
+    and @bypasses[point].turn < @bypasses[end].turn
+    and (end == @bypasses[point].ends.0 or end == @bypasses[point].ends.1)
+}
+
+pub spec fn Reduction.joins(self, a: Int, b: Int) -> Bool { @is_end(a, b) or @is_end(b, a) }
+
+pub spec fn Reduction.joins_ends_of(self, point: Int) -> Bool {
+  bypass = @bypasses.get(point) else return true
+  (a, b) = bypass.ends
+  if @is_end(point, a) and @is_end(point, b) { a == b or @joins(a, b) } else { true }
+}
+
+pub spec fn Reduction.is_valid(self, point_count: Int) -> Bool {
+  @bypasses.size == point_count
+    and every point in 0..point_count { @bypasses[point].turn >= 0 and @joins_ends_of(point) }
+}
+
+// Each node is two points, one where edges arrive and the next where they leave.
+pub spec fn Skeleton.is_reduced_by(self, reduction: Reduction) -> Bool {
+  reduction.is_valid(2 * @node_count)
+    and (every node in 0..@node_count { reduction.joins(2 * node, 2 * node + 1) })
+    and (every edge in @edges { reduction.joins(2 * edge.0 + 1, 2 * edge.1) })
+    and reduction.joins(2 * @end + 1, 2 * @start)
+}
+
+// A skeleton is well nested when it's series-parallel, once its end is joined to its start and each
+// node is split into a half where edges arrive and a half where they leave (Polyvyanyy, Vanhatalo
+// and Völzer, "Simplified Computation and Generalization of the Refined Process Structure Tree",
+// 2010). Without the split, two loops that overlap at a node would pass for two in a row.
+pub spec fn Skeleton.is_well_nested(self) -> Bool {
+  opaque
+  any reduction: Reduction { @is_reduced_by(reduction) }
+}
+
+pub spec fn Skeleton.deserves(self, kind: Kind) -> Bool {
+  match kind {
+    :sequence => @edges.size == 0
+    :choice => @edges.size > 0 and @is_well_nested() and not @can_repeat()
+    :loop => @edges.size > 0 and @is_well_nested() and @can_repeat()
+    :tangle => @edges.size > 0 and not @is_well_nested()
+  }
+}
+
 pub fn Skeleton.kind(self) -> Kind {
   proved require @is_valid()
+  claim never panics
+  claim terminates
+  claim @deserves(result)
 
   if @edges.is_empty() {
     :sequence
@@ -129,17 +185,33 @@ fn Skeleton.has_cycle(self) -> Bool {
   waiting.any(count => count != 0)
 }
 
-// A skeleton is well nested when it's series-parallel, once its end is joined to its start and each
-// node is split into a half where edges arrive and a half where they leave (Polyvyanyy, Vanhatalo
-// and Völzer, "Simplified Computation and Generalization of the Refined Process Structure Tree",
-// 2010). Without the split, two loops that overlap at a node would pass for two in a row.
 fn Skeleton.is_tangled(self) -> Bool {
-  if @node_count < 3 { return false }  // It takes three to tangle, and most regions have fewer.
+  proved require @is_valid()
+  claim never panics
+  claim terminates
+  claim result == not @is_well_nested()
+
+  // It takes three to tangle, and most regions have fewer.
+  if @node_count < 3 {
+    proof two_nodes_are_well_nested(self)
+    return false
+  }
 
   var neighbors = List.filled(2 * @node_count, Set<Int>())
-  for node in 0..@node_count { join(edit neighbors, arrival(node), departure(node)) }
-  for (source, target) in @edges { join(edit neighbors, departure(source), arrival(target)) }
+  for node in 0..@node_count {
+    invariant neighbors.size == 2 * @node_count, has_drawn(neighbors, node, [])
+
+    join(edit neighbors, arrival(node), departure(node))
+  }
+
+  for at, (source, target) in @edges {
+    invariant neighbors.size == 2 * @node_count, has_drawn(neighbors, @node_count, @edges[..at])
+
+    join(edit neighbors, departure(source), arrival(target))
+  }
+
   join(edit neighbors, departure(@end), arrival(@start))
+  proof split_skeleton_reduces(self, neighbors)
   not is_series_parallel(neighbors)
 }
 
@@ -147,21 +219,79 @@ fn arrival(node: Int) -> Int { 2 * node }
 fn departure(node: Int) -> Int { 2 * node + 1 }
 
 fn join(edit neighbors: [Set<Int>], a: Int, b: Int) {
+  proved require is_undirected(neighbors), a != b, 0 <= a < neighbors.size, 0 <= b < neighbors.size
+  claim is_undirected(neighbors), neighbors.size == old neighbors.size
+  claim every point in 0..neighbors.size {
+    every other: Int {
+      neighbors[point].has(other)
+        == ((old neighbors)[point].has(other)
+          or (point == a and other == b)
+          or (point == b and other == a))
+    }
+  }
+
   neighbors[a].add(b)
   neighbors[b].add(a)
 }
 
-// Whether an undirected graph loses all of its edges when nodes with at most two neighbors are
-// bypassed. The sets merge any parallel edges that this makes.
+// Whether an undirected graph loses all of its edges when points with at most two neighbors are
+// bypassed.
 fn is_series_parallel(take neighbors: List<Set<Int>>) -> Bool {
-  var candidates = List.filled_by(neighbors.size, node => node)
-  while candidates.pop() is some(node) {
-    if neighbors[node].size > 2 { continue }
-    ends = replace(edit neighbors[node], Set<Int>()).keys()
-    for end in ends { _ = neighbors[end].swap_remove(node) }
-    if ends is [a, b] { join(edit neighbors, a, b) }
+  proved require is_undirected(neighbors)
+  claim never panics
+  claim terminates
+  claim result == can_reduce(old neighbors)
+
+  var candidates = List.filled_by(neighbors.size, point => point)
+  while candidates.pop() is some(point) {
+    invariant is_undirected(neighbors), can_reduce(neighbors) == can_reduce(old neighbors)
+    invariant every each in candidates { 0 <= each < neighbors.size }
+    invariant every each in 0..neighbors.size {
+      neighbors[each].size == 0 or neighbors[each].size > 2 or candidates.has(each)
+    }
+
+    decreases (points_left(neighbors), candidates.size)
+
+    if neighbors[point].size > 2 { continue }
+    spec before = neighbors
+    ends = bypass(edit neighbors, point)
+    proof bypass_keeps_answer(before, neighbors, point, ends)
     candidates.extend(ends)
   }
 
+  proof nothing_to_bypass(neighbors)
   neighbors.all(left => left.is_empty())
+}
+
+// Returns the neighbors that the point had. The sets merge any parallel edge that this makes.
+fn bypass(edit neighbors: [Set<Int>], point: Int) -> List<Int> {
+  proved require is_undirected(neighbors), 0 <= point < neighbors.size, neighbors[point].size <= 2
+  claim never panics
+  claim is_bypassed(old neighbors, neighbors, point, result)
+
+  ends = replace(edit neighbors[point], Set<Int>()).keys()
+  for done, end in ends {
+    invariant every a in 0..neighbors.size {
+      every b: Int {
+        neighbors[a].has(b)
+          == ((old neighbors)[a].has(b) and a != point and not (b == point and ends[..done].has(a)))
+      }
+    }
+
+    _ = neighbors[end].swap_remove(point)
+  }
+
+  prove every a in 0..neighbors.size {
+    every b: Int {
+      neighbors[a].has(b) == ((old neighbors)[a].has(b) and a != point and b != point)
+    }
+  }
+
+  prove is_undirected(neighbors)
+  if ends is [a, b] {
+    prove a != b, 0 <= a < neighbors.size, 0 <= b < neighbors.size
+    join(edit neighbors, a, b)
+  }
+
+  ends
 }
