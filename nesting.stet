@@ -3,7 +3,7 @@
 // Each group is a *chain*: a route takes its links in order, and there's a region between each link
 // and the next. A chain with several regions gets one more that holds them all.
 
-part proofs/plans, proofs/walk
+part proofs/plans, proofs/walk, proofs/labels
 
 import ./audit
 import ./flow { FlowGraph, Link, NodeSet, nodes_where }
@@ -46,6 +46,8 @@ const unfinished = 1 << 31
 
 pub fn lay_out(flow: FlowGraph, groups: [List<Link>]) -> Layout {
   proved require are_chains(flow, groups)
+  claim never panics
+  claim terminates
   claim is_complete(flow, result)
 
   proof steps.outermost_is_run(flow, groups)
@@ -125,6 +127,8 @@ fn Layout.add_region(
   from groups, links
   proved require marks_groups(flow, groups, group_from), is_run(flow, links)
   proved require is_placed(self, flow.node_count), is_unowned(flow, self, span_of(links))
+  claim never panics
+  claim terminates
   claim was_added(flow, old self, self, span_of(links), parent, result)
 
   entry = links[0]
@@ -134,11 +138,25 @@ fn Layout.add_region(
   if links.size > 2 {
     plan = steps_of(links)
     proof row_is_plan(flow, links, plan)
+    proof unfold is_labeled(flow, span_of(links), spans_of(plan), kind)
   } else {
     inner = @add_own_nodes(flow, groups, group_from, entry, proof_only(exit))
-    kind = @skeleton(flow, groups, inner, entry, exit, first).kind()
+    skeleton = @skeleton(flow, groups, inner, entry, exit, first)
+    kind = skeleton.kind()
     plan = chains_of(groups, inner)
-    proof inner_groups_are_plan(flow, groups, Span { entry, exit }, inner, plan)
+    proof {
+      step = Span { entry, exit }
+      inner_groups_are_plan(flow, groups, step, inner, plan)
+      skeleton_labels_step(
+        flow,
+        groups,
+        step,
+        inner,
+        plan,
+        Picture { skeleton, nodes: @order[first..] },
+        kind,
+      )
+    }
   }
 
   @regions.push(Region { kind, entry, exit, parent, children: [], first, limit: unfinished })
@@ -158,17 +176,11 @@ fn steps_of(links: [Link]) -> List<Chain> {
 // A group of one link has no region.
 fn chains_of(groups: [List<Link>], inner: [Int]) -> List<Chain> {
   proved require every group in inner { 0 <= group < groups.size }
-  claim result.size == with_regions(groups, inner).size
-  claim every at in 0..result.size {
-    groups.get(with_regions(groups, inner)[at]) == result[at].links
-  }
+  claim are_chains_of(groups, inner, result)
 
   var plan = List<Chain>()
   for done, group in inner {
-    invariant plan.size == with_regions(groups, inner[..done]).size
-    invariant every at in 0..plan.size {
-      groups.get(with_regions(groups, inner[..done])[at]) == plan[at].links
-    }
+    invariant are_chains_of(groups, inner[..done], plan)
 
     if groups[group].size > 1 { plan.push(Chain { links: groups[group] }) }
   }

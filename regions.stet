@@ -75,6 +75,12 @@ pub type Tree {
     positions: @positions,
     owners: @owners,
   })
+  claim nesting.is_complete(@graph, nesting.Layout {
+    regions: @regions,
+    order: @order,
+    positions: @positions,
+    owners: @owners,
+  })
 
 spec fn Tree.layout(self) -> nesting.Layout {
   nesting.Layout { regions: @regions, order: @order, positions: @positions, owners: @owners }
@@ -82,12 +88,13 @@ spec fn Tree.layout(self) -> nesting.Layout {
 
 // Builds the tree of a graph's regions, in close to linear time.
 pub fn analyze(take graph: FlowGraph) -> Tree fails Strays {
+  claim never panics
+  claim terminates
   claim succeeds == graph.is_all_on_routes()
   claim if succeeds { identical(result.graph, graph) }
 
   layout = nesting.lay_out(graph, cycle_groups(graph))
   proof audit.complete_layout_is_sound(graph, layout)
-  prove audit.passes(graph, layout)
   if not audit.passes(graph, layout) { panic("the regions that were found failed their audit") }
   nesting.Layout { regions, order, positions, owners } = take layout
   Tree { graph, regions, order, positions, owners }

@@ -135,6 +135,30 @@ spec fn with_regions(groups: [List<Link>], inner: [Int]) -> [Int] {
   inner.filter(g => 0 <= g < groups.size and groups[g].size > 1)
 }
 
+// Whether a plan has the inner groups that enclose any nodes, in order.
+spec fn are_chains_of(groups: [List<Link>], inner: [Int], plan: [Chain]) -> Bool {
+  kept = with_regions(groups, inner)
+  plan.size == kept.size and every at in 0..plan.size { groups.get(kept[at]) == plan[at].links }
+}
+
+spec fn span_of_group(groups: [List<Link>], g: Int) -> Span {
+  Span { entry: first_of(groups, g), exit: last_of(groups, g) }
+}
+
+proof fn parts_are_groups(groups: [List<Link>], inner: [Int], plan: [Chain]) {
+  require are_chains_of(groups, inner, plan), every g in inner { 0 <= g < groups.size }
+  claim every part in spans_of(plan) {
+    any g in inner { groups[g].size > 1 and part == span_of_group(groups, g) }
+  }
+
+  claim every g in inner {
+    if groups[g].size > 1 { spans_of(plan).has(span_of_group(groups, g)) }
+  }
+
+  kept = with_regions(groups, inner)
+  prove every at in 0..plan.size { spans_of(plan)[at] == span_of_group(groups, kept[at]) }
+}
+
 proof fn inner_groups_are_plan(
   flow: FlowGraph,
   groups: [List<Link>],
@@ -143,11 +167,7 @@ proof fn inner_groups_are_plan(
   plan: [Chain],
 ) {
   require are_chains(flow, groups), is_step(flow, step.entry, step.exit)
-  require are_inner(flow, groups, step, inner), plan.size == with_regions(groups, inner).size
-  require every at in 0..plan.size {
-    groups.get(with_regions(groups, inner)[at]) == plan[at].links
-  }
-
+  require are_inner(flow, groups, step, inner), are_chains_of(groups, inner, plan)
   claim is_plan(flow, step, plan)
 
   Span { entry, exit } = step

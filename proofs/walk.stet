@@ -37,7 +37,10 @@ pub spec fn are_linked(regions: [Region]) -> Bool {
 // Whether each region's children so far are the first ones in its plan, and a finished one has all.
 spec fn follows_plans(flow: FlowGraph, layout: Layout, plans: [List<Chain>]) -> Bool {
   plans.size == layout.regions.size
-    and (every id in 0..plans.size { is_plan(flow, layout.span(id), plans[id]) })
+    and (every id in 0..plans.size {
+      is_plan(flow, layout.span(id), plans[id])
+        and is_labeled(flow, layout.span(id), spans_of(plans[id]), layout.regions[id].kind)
+    })
     and (every id in 0..plans.size {
       layout.regions[id].children.size <= plans[id].size
         and (layout.is_open(id) or layout.regions[id].children.size == plans[id].size)
@@ -136,6 +139,7 @@ pub spec fn is_complete(flow: FlowGraph, layout: Layout) -> Bool {
     and every id in 0..layout.regions.size {
       shares_out(flow, layout.span(id), layout.child_spans(id))
         and misses_no_part(flow, layout.span(id), layout.child_spans(id))
+        and is_labeled(flow, layout.span(id), layout.child_spans(id), layout.regions[id].kind)
     }
 }
 
@@ -178,6 +182,7 @@ spec fn was_added(
     and after.is_open(id)
     and adopted_all(flow, before, after, span)
     and is_plan(flow, span, plan)
+    and is_labeled(flow, span, spans_of(plan), after.regions[id].kind)
 }
 
 proof fn walk_begins(
