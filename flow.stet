@@ -189,6 +189,11 @@ pub spec fn FlowGraph.is_only_way_out(self, exit: Link, nodes: [Int]) -> Bool {
   }
 }
 
+pub spec fn FlowGraph.is_liftable(self, nodes: [Int]) -> Bool {
+  (any entry: Link { @is_only_way_in(entry, nodes) })
+    and (any exit: Link { @is_only_way_out(exit, nodes) })
+}
+
 pub spec fn has_no_repeats(links: [Link]) -> Bool {
   every later in 0..links.size {
     every earlier in 0..later { links[earlier] != links[later] }

@@ -9,6 +9,9 @@ import ./kinds
 import ./nesting
 import ./proofs/chains
 import ./proofs/cuts
+import ./proofs/lifting
+import ./proofs/steps
+import ./proofs/tree as shape
 
 pub type Boundary = flow.Boundary
 pub type FlowGraph = flow.FlowGraph
@@ -110,7 +113,19 @@ pub fn Tree.nodes(self, id: Int) -> [Int] {
 // The nodes that are in a region and in none of its children, in rising order.
 pub fn Tree.own_nodes(self, id: Int) -> [Int] {
   require 0 <= id < @regions.size
+  claim never panics
+  claim every node: Int {
+    result.has(node)
+      == (@nodes(id).has(node)
+        and every child in @regions[id].children { not @nodes(child).has(node) })
+  }
 
+  claim every later in 0..result.size {
+    every earlier in 0..later { result[earlier] < result[later] }
+  }
+
+  proof shape.own_nodes_come_first(@graph, @layout(), id)
+  proof shape.own_nodes_are_in_no_child(@graph, @layout(), id)
   region = @regions[id]
   child = region.children.first() else return @nodes(id)
   @order[region.first..@regions[child].first]
@@ -152,6 +167,10 @@ pub fn Tree.enclosing(self, selection: [Int]) -> Int fails SelectionError {
     }
   }
 
+  claim if succeeds {
+    every later in result + 1..@regions.size { not @holds_all(later, selection) }
+  }
+
   @check_selection(selection)
   proof audit.owner_is_last(@layout(), @graph.node_count, selection[0])
   var id = @owners[selection[0]]
@@ -190,11 +209,7 @@ pub fn Tree.holds(self, id: Int, node: Int) -> Bool {
 // region can, and so can any unbroken part of a sequence.
 pub fn Tree.can_lift(self, selection: [Int]) -> Bool fails SelectionError {
   claim succeeds == @is_selection(selection)
-  claim if succeeds {
-    result
-      == ((any entry: Link { @graph.is_only_way_in(entry, selection) })
-        and (any exit: Link { @graph.is_only_way_out(exit, selection) }))
-  }
+  claim if succeeds { result == @graph.is_liftable(selection) }
 
   boundary = @boundary(selection)
   prove if boundary.ways_in.size > 0 { @graph.enters(boundary.ways_in[0], selection) }
@@ -224,26 +239,86 @@ pub fn Tree.boundary(self, selection: [Int]) -> Boundary fails SelectionError {
 // region's, or if that's a sequence, just the part of it that the selection spans.
 pub fn Tree.widen(self, selection: [Int]) -> [Int] fails SelectionError {
   from self
+  claim succeeds == @is_selection(selection)
+  claim if succeeds { @graph.is_liftable(result) and includes(result, selection) }
+
+  // Whatever else would do has all of these nodes, and none of them is listed twice.
+  claim if succeeds {
+    every other: List<Int> {
+      if @graph.is_liftable(other) and includes(other, selection) { includes(other, result) }
+    }
+  }
+
+  claim if succeeds {
+    every later in 0..result.size {
+      every earlier in 0..later { result[earlier] != result[later] }
+    }
+  }
 
   id = @enclosing(selection)
-  if not @own_nodes(id).is_empty() { return @nodes(id) }
+  prove lifting.is_smallest_for(@graph, @layout(), id, selection)
+  proof shape.own_nodes_come_first(@graph, @layout(), id)
+  (first, limit) = if @own_nodes(id).is_empty() {
+    @part_of_row(id, selection)
+  } else {
+    (@regions[id].first, @regions[id].limit)
+  }
+
+  proof lifting.span_is_fewest(@graph, @layout(), id, selection, first, limit)
+  @order[first..limit]
+}
+
+pub spec fn includes(outer: [Int], inner: [Int]) -> Bool {
+  every node in inner { outer.has(node) }
+}
+
+// The range in `order` of the children of a sequence that a selection spans.
+fn Tree.part_of_row(self, id: Int, selection: [Int]) -> (Size, Size) {
+  proved require @is_selection(selection), @holds_all(id, selection), @is_row(id)
+  claim lifting.is_span_of(@graph, @layout(), id, selection, result.0, result.1)
+  claim every node in selection { result.0 <= @positions[node] < result.1 }, result.1 <= @order.size
 
   var lowest = @positions[selection[0]], highest = lowest
-  for node in selection {
+  for at, node in selection {
+    invariant any each in selection { @positions[each] == lowest }
+    invariant any each in selection { @positions[each] == highest }
+    invariant lowest <= highest,
+      every each in selection[..at] { lowest <= @positions[each] <= highest }
+
     lowest = min(lowest, @positions[node])
     highest = max(highest, @positions[node])
   }
 
-  @order[@child_at(id, lowest).first..@child_at(id, highest).limit]
-}
-
-// The child of a sequence that covers a position in `order`.
-fn Tree.child_at(self, id: Int, position: Int) -> read Region {
+  proof shape.children_are_in_order(@graph, @layout(), id)
   children = @regions[id].children
-  @regions[children[children.partition_point(child => @regions[child].limit <= position)]]
+  from = @child_at(id, lowest)
+  to = @child_at(id, highest)
+  prove from <= to
+  prove lifting.is_touched(@layout(), children[from], selection),
+    lifting.is_touched(@layout(), children[to], selection)
+  (@regions[children[from]].first, @regions[children[to]].limit)
 }
 
-// These two laws hold for every Tree, since `analyze` only makes one that has passed its audit.
+spec fn Tree.is_row(self, id: Int) -> Bool {
+  0 <= id < @regions.size and not steps.is_step(@graph, @regions[id].entry, @regions[id].exit)
+}
+
+// Which of a sequence's children covers a position in `order`.
+fn Tree.child_at(self, id: Int, position: Int) -> Int {
+  proved require @is_row(id), @regions[id].covers(position)
+  claim 0 <= result < @regions[id].children.size
+  claim @regions[@regions[id].children[result]].covers(position)
+
+  proof {
+    shape.children_are_in_order(@graph, @layout(), id)
+    shape.own_nodes_come_first(@graph, @layout(), id)
+  }
+
+  prove any child in @regions[id].children { @regions[child].covers(position) }
+  @regions[id].children.partition_point(child => @regions[child].limit <= position)
+}
+
+// These laws hold for every Tree.
 
 pub proof fn a_region_has_one_way_in_and_one_out(tree: Tree, id: Int) {
   require 0 <= id < tree.regions.size
@@ -259,4 +334,48 @@ pub proof fn regions_are_nested_or_disjoint(tree: Tree, earlier: Int, later: Int
     or (every node in tree.nodes(later) { not tree.nodes(earlier).has(node) })
 
   audit.earlier_regions_nest(tree.regions, tree.graph.node_count, later)
+}
+
+// The root has every node. Each other region is inside its parent, which lists it as a child, and
+// shares no node with any other of its children.
+pub proof fn parents_and_children_agree(tree: Tree, id: Int) {
+  require 0 <= id < tree.regions.size
+  claim (tree.regions[id].parent is none) == (id == 0)
+  claim every node in 0..tree.graph.node_count { tree.nodes(0).has(node) }
+  claim every child: Int {
+    tree.regions[id].children.has(child)
+      == (0 <= child < tree.regions.size and tree.regions[child].parent == id)
+  }
+
+  claim every child in tree.regions[id].children {
+    every node in tree.nodes(child) { tree.nodes(id).has(node) }
+  }
+
+  claim every later in 0..tree.regions[id].children.size {
+    every earlier in 0..later {
+      every node in tree.nodes(tree.regions[id].children[earlier]) {
+        not tree.nodes(tree.regions[id].children[later]).has(node)
+      }
+    }
+  }
+
+  shape.children_are_in_order(tree.graph, tree.layout(), id)
+}
+
+// A region with no nodes of its own is a sequence, and each child leads to the next.
+pub proof fn a_row_runs_in_order(tree: Tree, id: Int) {
+  require 0 <= id < tree.regions.size, tree.own_nodes(id).is_empty()
+
+  region = tree.regions[id]
+  children = tree.regions[id].children
+  claim region.kind is :sequence, children.size >= 2
+  claim tree.regions[children[0]].entry == region.entry
+  claim every at in 1..children.size {
+    tree.regions[children[at]].entry == tree.regions[children[at - 1]].exit
+  }
+
+  claim tree.regions[children[children.size - 1]].exit == region.exit
+
+  shape.own_nodes_come_first(tree.graph, tree.layout(), id)
+  shape.children_make_a_row(tree.graph, tree.layout(), id)
 }

@@ -1,0 +1,160 @@
+// What follows for a finished tree: where a region's own nodes and its children are in `order`.
+
+import ../audit
+import ../flow { FlowGraph, Link, NodeSet, nodes_where }
+import ../nesting { Layout, is_complete, is_row, misses_no_part }
+import ./chains { between, encloses }
+import ./own
+import ./steps { is_step }
+
+// Where a region's own nodes end in `order`.
+pub spec fn own_limit(layout: Layout, id: Int) -> Int {
+  region = layout.regions.get(id) else return 0
+  child = region.children.first() else return region.limit
+  if layout.regions.get(child) is some(inner) { inner.first } else { 0 }
+}
+
+pub proof fn region_has_nodes(flow: FlowGraph, layout: Layout, id: Int) {
+  require is_complete(flow, layout), 0 <= id < layout.regions.size
+  claim layout.regions[id].first < layout.regions[id].limit
+
+  nesting.range_is_between(flow, layout, id)
+  prove layout.regions[id].covers(layout.positions[flow.head(layout.regions[id].entry)])
+}
+
+// The children are inside their parent, one after another.
+pub proof fn children_are_in_order(flow: FlowGraph, layout: Layout, id: Int) {
+  require is_complete(flow, layout), 0 <= id < layout.regions.size
+
+  regions = layout.regions
+  children = layout.regions[id].children
+  claim every child in children {
+    id < child < regions.size
+      and regions[id].first <= regions[child].first < regions[child].limit <= regions[id].limit
+  } by {
+    region_has_nodes(flow, layout, child)
+  }
+
+  claim every later in 0..children.size {
+    every earlier in 0..later {
+      regions[children[earlier]].limit <= regions[children[later]].first
+    }
+  }
+}
+
+// A region's own nodes come first, in rising order, and its children have all the rest.
+pub proof fn own_nodes_come_first(flow: FlowGraph, layout: Layout, id: Int) {
+  require is_complete(flow, layout), 0 <= id < layout.regions.size
+
+  region = layout.regions[id]
+  limit = own_limit(layout, id)
+  claim region.first <= limit <= region.limit
+  claim every node in 0..flow.node_count {
+    layout.span(id).owns(flow, node) == (region.first <= layout.positions[node] < limit)
+  }
+
+  claim every position in limit..region.limit {
+    any child in region.children { layout.regions[child].covers(position) }
+  }
+
+  claim every later in region.first..limit {
+    every earlier in region.first..later { layout.order[earlier] < layout.order[later] }
+  }
+
+  claim (region.first < limit) == is_step(flow, region.entry, region.exit)
+
+  children_are_in_order(flow, layout, id)
+  nesting.range_is_between(flow, layout, id)
+  parts = layout.child_spans(id)
+  prove every at in 0..parts.size {
+    parts[at] == layout.span(region.children[at]) and every node in 0..flow.node_count {
+      parts[at].nodes(flow).has(node)
+        == layout.regions[region.children[at]].covers(layout.positions[node])
+    }
+  } by {
+    nesting.range_is_between(flow, layout, region.children[at])
+  }
+
+  prove nesting.shares_out(flow, layout.span(id), parts)
+  if region.children.size > 0 {
+    audit.earlier_regions_nest(layout.regions, flow.node_count, region.children[0])
+  }
+
+  prove every node in 0..flow.node_count {
+    layout.span(id).owns(flow, node) == (region.first <= layout.positions[node] < limit)
+  }
+
+  prove every position in limit..region.limit {
+    layout.span(id).nodes(flow).has(layout.order[position])
+      and not layout.span(id).owns(flow, layout.order[position])
+  }
+
+  prove every position in region.first..limit { layout.span(id).owns(flow, layout.order[position]) }
+  if is_step(flow, region.entry, region.exit) {
+    own.ends_are_own(flow, region.entry, region.exit)
+  } else if region.first < limit {
+    prove layout.span(id).owns(flow, layout.order[region.first])
+  }
+}
+
+pub proof fn own_nodes_are_in_no_child(flow: FlowGraph, layout: Layout, id: Int) {
+  require is_complete(flow, layout), 0 <= id < layout.regions.size
+
+  region = layout.regions[id]
+  claim region.first <= own_limit(layout, id) <= layout.order.size
+  claim every node: Int {
+    layout.order[region.first..own_limit(layout, id)].has(node)
+      == (audit.nodes_of(layout, id).has(node)
+        and every child in region.children { not audit.nodes_of(layout, child).has(node) })
+  } by {
+    audit.nodes_are_covered(layout, flow.node_count, id)
+    if flow.has_node(node) {
+      position = layout.positions[node]
+      prove layout.order[region.first..own_limit(layout, id)].has(node)
+        == (region.first <= position < own_limit(layout, id))
+      prove every child in region.children {
+        audit.nodes_of(layout, child).has(node) == layout.regions[child].covers(position)
+      } by {
+        audit.nodes_are_covered(layout, flow.node_count, child)
+      }
+
+      prove if own_limit(layout, id) <= position < region.limit {
+        any child in region.children { layout.regions[child].covers(position) }
+      }
+    }
+  }
+
+  children_are_in_order(flow, layout, id)
+  own_nodes_come_first(flow, layout, id)
+}
+
+// A region with no nodes of its own is a row of its children.
+pub proof fn children_make_a_row(flow: FlowGraph, layout: Layout, id: Int) {
+  require is_complete(flow, layout), 0 <= id < layout.regions.size
+  require not is_step(flow, layout.regions[id].entry, layout.regions[id].exit)
+
+  regions = layout.regions
+  children = layout.regions[id].children
+  claim children.size >= 2, regions[id].kind is :sequence
+  claim every child in children {
+    id < child < regions.size and is_step(flow, regions[child].entry, regions[child].exit)
+  }
+
+  claim regions[children[0]].entry == regions[id].entry
+  claim regions[children[children.size - 1]].exit == regions[id].exit
+  claim every at in 1..children.size {
+    regions[children[at]].entry is :edge(_)
+      and regions[children[at]].entry == regions[children[at - 1]].exit
+      and regions[children[at]].first == regions[children[at - 1]].limit
+  }
+
+  children_are_in_order(flow, layout, id)
+  own_nodes_come_first(flow, layout, id)
+  parts = layout.child_spans(id)
+  unfold misses_no_part(flow, layout.span(id), parts)
+  unfold nesting.is_labeled(flow, layout.span(id), parts, regions[id].kind)
+  prove every at in 0..parts.size { parts[at] == layout.span(children[at]) }
+  prove every at in 1..children.size {
+    any child in children { regions[child].covers(regions[children[at - 1]].limit) }
+  }
+}
