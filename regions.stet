@@ -379,3 +379,65 @@ pub proof fn a_row_runs_in_order(tree: Tree, id: Int) {
   shape.own_nodes_come_first(tree.graph, tree.layout(), id)
   shape.children_make_a_row(tree.graph, tree.layout(), id)
 }
+
+// Two links lie on the same cycles exactly when they're the only ways in and out of some nodes.
+pub proof fn same_cycles_enclose_nodes(graph: FlowGraph, a: Link, b: Link) {
+  require graph.is_all_on_routes(), graph.has_link(a), graph.has_link(b), a != b
+  claim graph.are_on_same_cycles(a, b) == any nodes: List<Int> {
+    (graph.is_only_way_in(a, nodes) and graph.is_only_way_out(b, nodes))
+      or (graph.is_only_way_in(b, nodes) and graph.is_only_way_out(a, nodes))
+  }
+
+  cuts.same_cycles_are_cuts(graph, a, b)
+  if cuts.is_cut(graph, a, b) {
+    chains.cut_encloses(graph, a, b)
+    if chains.encloses(graph, a, b) {
+      lifting.enclosed_nodes_are_listed(graph, a, b)
+    } else {
+      lifting.enclosed_nodes_are_listed(graph, b, a)
+    }
+  } else {
+    prove every nodes: List<Int> {
+      not (graph.is_only_way_in(a, nodes) and graph.is_only_way_out(b, nodes))
+        and not (graph.is_only_way_in(b, nodes) and graph.is_only_way_out(a, nodes))
+    } by {
+      lifting.only_ways_are_bounds(graph, nodes, a, b)
+      lifting.only_ways_are_bounds(graph, nodes, b, a)
+      cuts.is_cut_by(graph, a, b, lifting.set_of(graph, nodes))
+    }
+  }
+}
+
+spec fn Tree.touches(self, id: Int, selection: [Int]) -> Bool {
+  0 <= id < @regions.size and any node in selection { @nodes(id).has(node) }
+}
+
+// Whatever has one way in and one way out is a region, or is some of a sequence's children that
+// follow one another.
+pub proof fn no_region_is_missed(tree: Tree, selection: [Int]) {
+  require tree.is_selection(selection), tree.graph.is_liftable(selection)
+
+  id = tree.enclosing(selection)
+  children = tree.regions[tree.enclosing(selection)].children
+  claim includes(tree.nodes(id), selection)
+  claim if tree.own_nodes(id).is_empty() {
+    every low in 0..children.size {
+      every high in low..children.size {
+        if tree.touches(children[low], selection) and tree.touches(children[high], selection) {
+          every at in low..high + 1 { includes(selection, tree.nodes(children[at])) }
+        }
+      }
+    }
+  } else {
+    includes(selection, tree.nodes(id))
+  }
+
+  shape.own_nodes_come_first(tree.graph, tree.layout(), id)
+  shape.children_are_in_order(tree.graph, tree.layout(), id)
+  prove lifting.is_smallest_for(tree.graph, tree.layout(), id, selection)
+  prove every child in children {
+    tree.touches(child, selection) == lifting.is_touched(tree.layout(), child, selection)
+  }
+
+  lifting.liftable_is_in_tree(tree.graph, tree.layout(), id, selection)
+}

@@ -382,3 +382,86 @@ proof fn range_is_liftable(
   prove bounds(flow, entry, exit, set_of(flow, nodes))
   only_ways_are_bounds(flow, nodes, entry, exit)
 }
+
+spec fn set_has_region(layout: Layout, id: Int, nodes: [Int]) -> Bool {
+  every node in audit.nodes_of(layout, id) { nodes.has(node) }
+}
+
+// Some nodes that can be lifted have all of their own span.
+proof fn liftable_has_its_span(
+  flow: FlowGraph,
+  layout: Layout,
+  id: Int,
+  nodes: [Int],
+  first: Int,
+  limit: Int,
+) {
+  require is_complete(flow, layout),
+    is_smallest_for(flow, layout, id, nodes),
+    flow.is_liftable(nodes)
+  require is_span_of(flow, layout, id, nodes, first, limit)
+  claim has_range(flow, layout, set_of(flow, nodes), first, limit)
+
+  prove every a: Link {
+    every b: Link {
+      if flow.is_only_way_in(a, nodes) and flow.is_only_way_out(b, nodes) {
+        has_range(flow, layout, set_of(flow, nodes), first, limit)
+      }
+    }
+  } by {
+    only_ways_are_bounds(flow, nodes, a, b)
+    chains.encloses_set(flow, a, b, set_of(flow, nodes))
+    span_is_needed(flow, layout, id, nodes, first, limit, a, b)
+  }
+}
+
+// What can be lifted has all of its smallest region, or else an unbroken part of a row.
+pub proof fn liftable_is_in_tree(flow: FlowGraph, layout: Layout, id: Int, nodes: [Int]) {
+  require is_complete(flow, layout),
+    is_smallest_for(flow, layout, id, nodes),
+    flow.is_liftable(nodes)
+
+  region = layout.regions[id]
+  claim if is_step(flow, region.entry, region.exit) { set_has_region(layout, id, nodes) } by {
+    liftable_has_its_span(flow, layout, id, nodes, region.first, region.limit)
+  }
+
+  claim every low in 0..region.children.size {
+    every high in low..region.children.size {
+      if not is_step(flow, region.entry, region.exit)
+          and is_touched(layout, region.children[low], nodes)
+          and is_touched(layout, region.children[high], nodes) {
+        every at in low..high + 1 { set_has_region(layout, region.children[at], nodes) }
+      }
+    }
+  } by {
+    first = layout.regions[region.children[low]].first
+    liftable_has_its_span(
+      flow,
+      layout,
+      id,
+      nodes,
+      first,
+      layout.regions[region.children[high]].limit,
+    )
+  }
+
+  tree.children_are_in_order(flow, layout, id)
+}
+
+pub proof fn enclosed_nodes_are_listed(flow: FlowGraph, entry: Link, exit: Link) {
+  require encloses(flow, entry, exit)
+  claim any nodes: List<Int> {
+    flow.is_only_way_in(entry, nodes) and flow.is_only_way_out(exit, nodes)
+  }
+
+  nodes = range_list(0, flow.node_count).filter(node => between(flow, entry, exit).has(node))
+  unfold encloses(flow, entry, exit)
+  prove every node in 0..flow.node_count {
+    set_of(flow, nodes).has(node) == between(flow, entry, exit).has(node)
+  }
+
+  prove bounds(flow, entry, exit, set_of(flow, nodes))
+  only_ways_are_bounds(flow, nodes, entry, exit)
+  prove nodes.size <= flow.node_count, every node in nodes { flow.has_node(node) }
+}
