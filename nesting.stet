@@ -7,7 +7,7 @@ part proofs/plans, proofs/walk, proofs/labels
 
 import ./audit
 import ./flow { FlowGraph, Link, NodeSet, nodes_where }
-import ./kinds { Kind, Skeleton }
+import ./kinds { Kind, Order, Skeleton }
 import ./proofs/chains { are_chains, between, encloses }
 import ./proofs/own { first_of, is_inner, is_own, last_of }
 import ./proofs/steps { are_apart, is_inside, is_run, is_step, is_subset }

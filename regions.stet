@@ -441,3 +441,80 @@ pub proof fn no_region_is_missed(tree: Tree, selection: [Int]) {
 
   lifting.liftable_is_in_tree(tree.graph, tree.layout(), id, selection)
 }
+
+// Whether a skeleton has a region's own nodes, numbered in order, with just the edges between them
+// and an edge in place of each child.
+spec fn Tree.has_skeleton(self, id: Int, skeleton: kinds.Skeleton) -> Bool {
+  if not 0 <= id < @regions.size { return false }
+  own = @own_nodes(id)
+  skeleton.is_valid()
+    and skeleton.node_count == own.size
+    and own[skeleton.start] == @graph.head(@regions[id].entry)
+    and own[skeleton.end] == @graph.tail(@regions[id].exit)
+    and every from in 0..own.size {
+      every to in 0..own.size {
+        skeleton.edges.has((from, to))
+          == (@graph.edges.has((own[from], own[to])) or any child in @regions[id].children {
+            @graph.tail(@regions[child].entry) == own[from]
+              and @graph.head(@regions[child].exit) == own[to]
+          })
+      }
+    }
+}
+
+// A region with nodes of its own has the label that its skeleton deserves.
+pub proof fn a_label_fits_its_region(tree: Tree, id: Int) {
+  require 0 <= id < tree.regions.size, not tree.own_nodes(id).is_empty()
+  claim any skeleton: kinds.Skeleton {
+    tree.has_skeleton(id, skeleton) and skeleton.deserves(tree.regions[id].kind)
+  }
+
+  layout = tree.layout()
+  shape.own_nodes_come_first(tree.graph, layout, id)
+  unfold nesting.is_labeled(
+    tree.graph,
+    layout.span(id),
+    layout.child_spans(id),
+    tree.regions[id].kind,
+  )
+  prove every at in 0..tree.regions[id].children.size {
+    layout.child_spans(id)[at] == layout.span(tree.regions[id].children[at])
+  }
+
+  prove every picture: nesting.Picture {
+    if nesting.depicts(tree.graph, layout.span(id), layout.child_spans(id), picture) {
+      tree.has_skeleton(id, picture.skeleton)
+    }
+  } by {
+    shape.picture_has_own_nodes(tree.graph, layout, id, picture)
+    prove tree.own_nodes(id) == picture.nodes
+  }
+}
+
+// No cycle that stays inside a sequence or a choice passes through one of its own nodes.
+pub proof fn a_sequence_or_choice_never_repeats(tree: Tree, id: Int, cycle: [Link]) {
+  require 0 <= id < tree.regions.size,
+    tree.regions[id].kind is :sequence or tree.regions[id].kind is :choice
+  require tree.graph.is_cycle(cycle)
+  require every link in cycle {
+    link is :edge(_) and includes(tree.nodes(id), [tree.graph.tail(link), tree.graph.head(link)])
+  }
+
+  claim every at in 0..cycle.size { not tree.own_nodes(id).has(tree.graph.tail(cycle[at])) } by {
+    layout = tree.layout()
+    nesting.label_rules_out_cycles(
+      tree.graph,
+      layout.span(id),
+      layout.child_spans(id),
+      tree.regions[id].kind,
+      cycle,
+      at,
+    )
+  }
+
+  shape.own_nodes_come_first(tree.graph, tree.layout(), id)
+  nesting.range_is_between(tree.graph, tree.layout(), id)
+  prove every link in cycle {
+    steps.is_inside(tree.graph, link, tree.layout().span(id).nodes(tree.graph))
+  }
+}

@@ -132,3 +132,138 @@ proof fn skeleton_labels_step(
   prove step.owns(flow, nodes[skeleton.start])
   unfold is_labeled(flow, step, spans_of(plan), kind)
 }
+
+// The own nodes that run after a turn, and the parts that lead to them.
+spec fn after_turn(
+  flow: FlowGraph,
+  parts: [Span],
+  nodes: [Int],
+  order: Order,
+  turn: Int,
+) -> NodeSet {
+  nodes_where(flow.node_count, node => any at in 0..nodes.size {
+    order.turns.get(at) is some(own_turn)
+      and own_turn > turn
+      and (nodes[at] == node or any part in parts {
+        part.nodes(flow).has(node) and flow.head(part.exit) == nodes[at]
+      })
+  })
+}
+
+// Inside a step whose skeleton runs forward, each edge from an own node leads to later ones, and no
+// edge leads back from those.
+proof fn edges_run_forward(
+  flow: FlowGraph,
+  step: Span,
+  parts: [Span],
+  picture: Picture,
+  order: Order,
+  from: Int,
+  link: Link,
+) {
+  require shares_out(flow, step, parts), depicts(flow, step, parts, picture)
+  require picture.skeleton.runs_forward_in(order), 0 <= from < picture.nodes.size
+  require is_inside(flow, link, step.nodes(flow))
+
+  later = after_turn(flow, parts, picture.nodes, order, order.turns[from])
+  claim not later.has(picture.nodes[from])
+  claim if later.has(flow.tail(link)) or flow.tail(link) == picture.nodes[from] {
+    later.has(flow.head(link))
+  }
+
+  nodes = picture.nodes
+  prove every part in parts { chains.bounds(flow, part.entry, part.exit, part.nodes(flow)) } by {
+    unfold encloses(flow, part.entry, part.exit)
+  }
+
+  prove every a in 0..nodes.size {
+    every b in 0..nodes.size {
+      if leads_straight(flow, parts, nodes[a], nodes[b]) { order.turns[a] < order.turns[b] }
+    }
+  }
+
+  prove every part in parts {
+    every node in nodes { not part.nodes(flow).has(node) }
+  }
+
+  prove every at in 0..nodes.size {
+    later.has(nodes[at]) == (order.turns[at] > order.turns[from])
+  }
+
+  prove flow.edges.has((flow.tail(link), flow.head(link)))
+  if nodes.find(flow.tail(link)) is some(source) {
+    if order.turns[source] < order.turns[from] { return }
+    if nodes.find(flow.head(link)) is some(target) {
+      prove leads_straight(flow, parts, nodes[source], nodes[target])
+    } else if parts.first_where(part => part.nodes(flow).has(flow.head(link))) is some(part) {
+      prove part.entry == link, nodes.has(flow.head(part.exit))
+      target = nodes.find(flow.head(part.exit)) else return
+      prove leads_straight(flow, parts, nodes[source], nodes[target])
+    }
+  }
+}
+
+proof fn forward_step_has_no_cycle(
+  flow: FlowGraph,
+  step: Span,
+  parts: [Span],
+  picture: Picture,
+  order: Order,
+  cycle: [Link],
+  at: Int,
+) {
+  require shares_out(flow, step, parts), depicts(flow, step, parts, picture)
+  require picture.skeleton.runs_forward_in(order), flow.is_cycle(cycle), 0 <= at < cycle.size
+  require every link in cycle { is_inside(flow, link, step.nodes(flow)) }
+  claim not picture.nodes.has(flow.tail(cycle[at]))
+
+  from = picture.nodes.find(flow.tail(cycle[at])) else return
+  later = after_turn(flow, parts, picture.nodes, order, order.turns[from])
+  edges_run_forward(flow, step, parts, picture, order, from, cycle[at])
+  prove every link in cycle {
+    if later.has(flow.tail(link)) { later.has(flow.head(link)) }
+  } by {
+    edges_run_forward(flow, step, parts, picture, order, from, link)
+  }
+
+  prove every next in at..cycle.size { later.has(flow.head(cycle[next])) }
+  prove every next in 0..at + 1 { later.has(flow.tail(cycle[next])) }
+}
+
+pub proof fn label_rules_out_cycles(
+  flow: FlowGraph,
+  whole: Span,
+  parts: [Span],
+  kind: Kind,
+  cycle: [Link],
+  at: Int,
+) {
+  require shares_out(flow, whole, parts), is_labeled(flow, whole, parts, kind)
+  require kind is :sequence or kind is :choice, flow.is_cycle(cycle), 0 <= at < cycle.size
+  require every link in cycle { is_inside(flow, link, whole.nodes(flow)) }
+  claim not whole.owns(flow, flow.tail(cycle[at]))
+
+  unfold is_labeled(flow, whole, parts, kind)
+  prove every picture: Picture {
+    if depicts(flow, whole, parts, picture) and picture.skeleton.deserves(kind) {
+      not whole.owns(flow, flow.tail(cycle[at]))
+    }
+  } by {
+    unfold picture.skeleton.can_repeat()
+    if kind is :sequence {
+      forward_step_has_no_cycle(
+        flow,
+        whole,
+        parts,
+        picture,
+        Order { turns: picture.nodes.map(_ => 0) },
+        cycle,
+        at,
+      )
+    } else {
+      prove every order: Order { not picture.skeleton.runs_forward_in(order) } by {
+        forward_step_has_no_cycle(flow, whole, parts, picture, order, cycle, at)
+      }
+    }
+  }
+}

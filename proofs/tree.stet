@@ -158,3 +158,42 @@ pub proof fn children_make_a_row(flow: FlowGraph, layout: Layout, id: Int) {
     any child in children { regions[child].covers(regions[children[at - 1]].limit) }
   }
 }
+
+// A picture numbers a region's own nodes in the order that the layout has them.
+pub proof fn picture_has_own_nodes(
+  flow: FlowGraph,
+  layout: Layout,
+  id: Int,
+  picture: nesting.Picture,
+) {
+  require is_complete(flow, layout), 0 <= id < layout.regions.size
+  require nesting.depicts(flow, layout.span(id), layout.child_spans(id), picture)
+  claim layout.regions[id].first <= own_limit(layout, id) <= layout.order.size
+  claim picture.nodes == layout.order[layout.regions[id].first..own_limit(layout, id)]
+
+  own_nodes_come_first(flow, layout, id)
+  listed = layout.order[layout.regions[id].first..own_limit(layout, id)]
+  prove every node in listed { layout.span(id).owns(flow, node) and picture.nodes.has(node) }
+  prove every node in picture.nodes {
+    listed[layout.positions[node] - layout.regions[id].first] == node
+  }
+
+  rising_lists_agree(picture.nodes, listed)
+}
+
+spec fn is_rising(nodes: [Int]) -> Bool {
+  every later in 0..nodes.size {
+    every earlier in 0..later { nodes[earlier] < nodes[later] }
+  }
+}
+
+proof fn rising_lists_agree(one: [Int], other: [Int]) {
+  require is_rising(one), is_rising(other)
+  require every node in one { other.has(node) }, every node in other { one.has(node) }
+  claim one == other
+
+  if one.size > 0 and other.size > 0 {
+    prove one[0] == other[0]
+    rising_lists_agree(one[1..], other[1..])
+  }
+}
