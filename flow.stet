@@ -42,6 +42,8 @@ GraphError is Shown {
 // Makes a graph of the nodes `0..node_count`. Each edge is a pair, (source, target).
 pub fn FlowGraph.new(node_count: Int, edges: [(Int, Int)], start: Int, end: Int) -> FlowGraph
     fails GraphError {
+  claim never panics
+  claim terminates
   claim succeeds
     == (node_count <= max_count
       and edges.size <= max_count
@@ -80,6 +82,8 @@ pub type Link = closing | edge(Int)
 
 // The node that a link leaves. It has to be one of this graph's links.
 pub fn FlowGraph.source(self, link: Link) -> Int {
+  claim result == @tail(link)
+
   match link {
     :closing => @end
     :edge(edge) => @edges[edge].0
@@ -88,6 +92,8 @@ pub fn FlowGraph.source(self, link: Link) -> Int {
 
 // The node that a link leads to. It has to be one of this graph's links.
 pub fn FlowGraph.target(self, link: Link) -> Int {
+  claim result == @head(link)
+
   match link {
     :closing => @start
     :edge(edge) => @edges[edge].1
@@ -202,6 +208,8 @@ pub spec fn has_no_repeats(links: [Link]) -> Bool {
 
 // Looks only at the edges that touch the nodes, so a small selection is quick in a large graph.
 internal fn FlowGraph.boundary(self, nodes: [Int]) -> Boundary {
+  proved require every node in nodes { @has_node(node) }
+  claim never panics
   claim every link: Link { result.ways_in.has(link) == @enters(link, nodes) }
   claim every link: Link { result.ways_out.has(link) == @leaves(link, nodes) }
   claim has_no_repeats(result.ways_in), has_no_repeats(result.ways_out)
@@ -221,6 +229,8 @@ fn edges_leaving(
   edges: ProofOnly<List<(Int, Int)>>,
 ) -> Set<Int> {
   proved require indexes(network, edges)
+  proved require every node in nodes { 0 <= node < network.graph.node_count }
+  claim never panics
   claim every e: Int { result.has(e) == crosses_out(edges, e, nodes) }
 
   var found = Set<Int>()
@@ -303,6 +313,8 @@ pub spec fn FlowGraph.is_all_on_routes(self) -> Bool {
 }
 
 pub fn FlowGraph.strays(self) -> Strays {
+  claim never panics
+  claim terminates
   claim result.is_empty() == @is_all_on_routes()
   claim every node: Int {
     result.unreachable.has(node) == (0 <= node < @node_count and not leads_to(@edges, @start, node))

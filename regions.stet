@@ -106,6 +106,7 @@ pub fn analyze(take graph: FlowGraph) -> Tree fails Strays {
 // All the nodes in a region: its own, and then each child's.
 pub fn Tree.nodes(self, id: Int) -> [Int] {
   require 0 <= id < @regions.size
+  claim never panics
 
   @order[@regions[id].first..@regions[id].limit]
 }
@@ -156,6 +157,8 @@ fn Tree.check_selection(self, selection: [Int]) fails SelectionError {
 
 // The smallest region that holds all of a selection.
 pub fn Tree.enclosing(self, selection: [Int]) -> Int fails SelectionError {
+  claim never panics
+  claim terminates
   claim succeeds == @is_selection(selection)
   claim if succeeds {
     0 <= result < @regions.size and @holds_all(result, selection)
@@ -200,6 +203,7 @@ pub spec fn Tree.holds_all(self, id: Int, nodes: [Int]) -> Bool {
 // Whether a node is in a region, either as its own or as a descendant's.
 pub fn Tree.holds(self, id: Int, node: Int) -> Bool {
   require 0 <= id < @regions.size, 0 <= node < @graph.node_count
+  claim never panics
   claim result == @nodes(id).has(node)
 
   @regions[id].covers(@positions[node])
@@ -208,6 +212,8 @@ pub fn Tree.holds(self, id: Int, node: Int) -> Bool {
 // Whether a selection can be lifted out whole, which takes exactly one way in and one way out. Any
 // region can, and so can any unbroken part of a sequence.
 pub fn Tree.can_lift(self, selection: [Int]) -> Bool fails SelectionError {
+  claim never panics
+  claim terminates
   claim succeeds == @is_selection(selection)
   claim if succeeds { result == @graph.is_liftable(selection) }
 
@@ -219,6 +225,8 @@ pub fn Tree.can_lift(self, selection: [Int]) -> Bool fails SelectionError {
 
 // The links that would be cut if a selection were lifted out.
 pub fn Tree.boundary(self, selection: [Int]) -> Boundary fails SelectionError {
+  claim never panics
+  claim terminates
   claim succeeds == @is_selection(selection)
   claim if succeeds {
     every link: Link {
@@ -239,6 +247,8 @@ pub fn Tree.boundary(self, selection: [Int]) -> Boundary fails SelectionError {
 // region's, or if that's a sequence, just the part of it that the selection spans.
 pub fn Tree.widen(self, selection: [Int]) -> [Int] fails SelectionError {
   from self
+  claim never panics
+  claim terminates
   claim succeeds == @is_selection(selection)
   claim if succeeds { @graph.is_liftable(result) and includes(result, selection) }
 
