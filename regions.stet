@@ -2,6 +2,8 @@
 
 pub module
 
+part laws
+
 import ./audit
 import ./cycles
 import ./flow
@@ -46,6 +48,7 @@ pub fn cycle_groups(graph: FlowGraph) -> List<List<Link>> fails Strays {
     }
   }
 
+  // The same in the terms that `analyze` needs, with the order of each group.
   claim if succeeds { chains.are_chains(graph, result) }
 
   prove every a: Link {
@@ -326,205 +329,4 @@ fn Tree.child_at(self, id: Int, position: Int) -> Int {
 
   prove any child in @regions[id].children { @regions[child].covers(position) }
   @regions[id].children.partition_point(child => @regions[child].limit <= position)
-}
-
-// These laws hold for every Tree.
-
-pub proof fn a_region_has_one_way_in_and_one_out(tree: Tree, id: Int) {
-  require 0 <= id < tree.regions.size
-  claim tree.graph.is_only_way_in(tree.regions[id].entry, tree.nodes(id))
-  claim tree.graph.is_only_way_out(tree.regions[id].exit, tree.nodes(id))
-
-  audit.ways_are_the_only_ones(tree.graph, tree.layout(), id)
-}
-
-pub proof fn regions_are_nested_or_disjoint(tree: Tree, earlier: Int, later: Int) {
-  require 0 <= earlier < later < tree.regions.size
-  claim (every node in tree.nodes(later) { tree.nodes(earlier).has(node) })
-    or (every node in tree.nodes(later) { not tree.nodes(earlier).has(node) })
-
-  audit.earlier_regions_nest(tree.regions, tree.graph.node_count, later)
-}
-
-// The root has every node. Each other region is inside its parent, which lists it as a child, and
-// shares no node with any other of its children.
-pub proof fn parents_and_children_agree(tree: Tree, id: Int) {
-  require 0 <= id < tree.regions.size
-  claim (tree.regions[id].parent is none) == (id == 0)
-  claim every node in 0..tree.graph.node_count { tree.nodes(0).has(node) }
-  claim every child: Int {
-    tree.regions[id].children.has(child)
-      == (0 <= child < tree.regions.size and tree.regions[child].parent == id)
-  }
-
-  claim every child in tree.regions[id].children {
-    every node in tree.nodes(child) { tree.nodes(id).has(node) }
-  }
-
-  claim every later in 0..tree.regions[id].children.size {
-    every earlier in 0..later {
-      every node in tree.nodes(tree.regions[id].children[earlier]) {
-        not tree.nodes(tree.regions[id].children[later]).has(node)
-      }
-    }
-  }
-
-  shape.children_are_in_order(tree.graph, tree.layout(), id)
-}
-
-// A region with no nodes of its own is a sequence, and each child leads to the next.
-pub proof fn a_row_runs_in_order(tree: Tree, id: Int) {
-  require 0 <= id < tree.regions.size, tree.own_nodes(id).is_empty()
-
-  region = tree.regions[id]
-  children = tree.regions[id].children
-  claim region.kind is :sequence, children.size >= 2
-  claim tree.regions[children[0]].entry == region.entry
-  claim every at in 1..children.size {
-    tree.regions[children[at]].entry == tree.regions[children[at - 1]].exit
-  }
-
-  claim tree.regions[children[children.size - 1]].exit == region.exit
-
-  shape.own_nodes_come_first(tree.graph, tree.layout(), id)
-  shape.children_make_a_row(tree.graph, tree.layout(), id)
-}
-
-// Two links lie on the same cycles exactly when they're the only ways in and out of some nodes.
-pub proof fn same_cycles_enclose_nodes(graph: FlowGraph, a: Link, b: Link) {
-  require graph.is_all_on_routes(), graph.has_link(a), graph.has_link(b), a != b
-  claim graph.are_on_same_cycles(a, b) == any nodes: List<Int> {
-    (graph.is_only_way_in(a, nodes) and graph.is_only_way_out(b, nodes))
-      or (graph.is_only_way_in(b, nodes) and graph.is_only_way_out(a, nodes))
-  }
-
-  cuts.same_cycles_are_cuts(graph, a, b)
-  if cuts.is_cut(graph, a, b) {
-    chains.cut_encloses(graph, a, b)
-    if chains.encloses(graph, a, b) {
-      lifting.enclosed_nodes_are_listed(graph, a, b)
-    } else {
-      lifting.enclosed_nodes_are_listed(graph, b, a)
-    }
-  } else {
-    prove every nodes: List<Int> {
-      not (graph.is_only_way_in(a, nodes) and graph.is_only_way_out(b, nodes))
-        and not (graph.is_only_way_in(b, nodes) and graph.is_only_way_out(a, nodes))
-    } by {
-      lifting.only_ways_are_bounds(graph, nodes, a, b)
-      lifting.only_ways_are_bounds(graph, nodes, b, a)
-      cuts.is_cut_by(graph, a, b, lifting.set_of(graph, nodes))
-    }
-  }
-}
-
-spec fn Tree.touches(self, id: Int, selection: [Int]) -> Bool {
-  0 <= id < @regions.size and any node in selection { @nodes(id).has(node) }
-}
-
-// Whatever has one way in and one way out is a region, or is some of a sequence's children that
-// follow one another.
-pub proof fn no_region_is_missed(tree: Tree, selection: [Int]) {
-  require tree.is_selection(selection), tree.graph.is_liftable(selection)
-
-  id = tree.enclosing(selection)
-  children = tree.regions[tree.enclosing(selection)].children
-  claim includes(tree.nodes(id), selection)
-  claim if tree.own_nodes(id).is_empty() {
-    every low in 0..children.size {
-      every high in low..children.size {
-        if tree.touches(children[low], selection) and tree.touches(children[high], selection) {
-          every at in low..high + 1 { includes(selection, tree.nodes(children[at])) }
-        }
-      }
-    }
-  } else {
-    includes(selection, tree.nodes(id))
-  }
-
-  shape.own_nodes_come_first(tree.graph, tree.layout(), id)
-  shape.children_are_in_order(tree.graph, tree.layout(), id)
-  prove lifting.is_smallest_for(tree.graph, tree.layout(), id, selection)
-  prove every child in children {
-    tree.touches(child, selection) == lifting.is_touched(tree.layout(), child, selection)
-  }
-
-  lifting.liftable_is_in_tree(tree.graph, tree.layout(), id, selection)
-}
-
-// Whether a skeleton has a region's own nodes, numbered in order, with just the edges between them
-// and an edge in place of each child.
-spec fn Tree.has_skeleton(self, id: Int, skeleton: kinds.Skeleton) -> Bool {
-  if not 0 <= id < @regions.size { return false }
-  own = @own_nodes(id)
-  skeleton.is_valid()
-    and skeleton.node_count == own.size
-    and own[skeleton.start] == @graph.head(@regions[id].entry)
-    and own[skeleton.end] == @graph.tail(@regions[id].exit)
-    and every from in 0..own.size {
-      every to in 0..own.size {
-        skeleton.edges.has((from, to))
-          == (@graph.edges.has((own[from], own[to])) or any child in @regions[id].children {
-            @graph.tail(@regions[child].entry) == own[from]
-              and @graph.head(@regions[child].exit) == own[to]
-          })
-      }
-    }
-}
-
-// A region with nodes of its own has the label that its skeleton deserves.
-pub proof fn a_label_fits_its_region(tree: Tree, id: Int) {
-  require 0 <= id < tree.regions.size, not tree.own_nodes(id).is_empty()
-  claim any skeleton: kinds.Skeleton {
-    tree.has_skeleton(id, skeleton) and skeleton.deserves(tree.regions[id].kind)
-  }
-
-  layout = tree.layout()
-  shape.own_nodes_come_first(tree.graph, layout, id)
-  unfold nesting.is_labeled(
-    tree.graph,
-    layout.span(id),
-    layout.child_spans(id),
-    tree.regions[id].kind,
-  )
-  prove every at in 0..tree.regions[id].children.size {
-    layout.child_spans(id)[at] == layout.span(tree.regions[id].children[at])
-  }
-
-  prove every picture: nesting.Picture {
-    if nesting.depicts(tree.graph, layout.span(id), layout.child_spans(id), picture) {
-      tree.has_skeleton(id, picture.skeleton)
-    }
-  } by {
-    shape.picture_has_own_nodes(tree.graph, layout, id, picture)
-    prove tree.own_nodes(id) == picture.nodes
-  }
-}
-
-// No cycle that stays inside a sequence or a choice passes through one of its own nodes.
-pub proof fn a_sequence_or_choice_never_repeats(tree: Tree, id: Int, cycle: [Link]) {
-  require 0 <= id < tree.regions.size,
-    tree.regions[id].kind is :sequence or tree.regions[id].kind is :choice
-  require tree.graph.is_cycle(cycle)
-  require every link in cycle {
-    link is :edge(_) and includes(tree.nodes(id), [tree.graph.tail(link), tree.graph.head(link)])
-  }
-
-  claim every at in 0..cycle.size { not tree.own_nodes(id).has(tree.graph.tail(cycle[at])) } by {
-    layout = tree.layout()
-    nesting.label_rules_out_cycles(
-      tree.graph,
-      layout.span(id),
-      layout.child_spans(id),
-      tree.regions[id].kind,
-      cycle,
-      at,
-    )
-  }
-
-  shape.own_nodes_come_first(tree.graph, tree.layout(), id)
-  nesting.range_is_between(tree.graph, tree.layout(), id)
-  prove every link in cycle {
-    steps.is_inside(tree.graph, link, tree.layout().span(id).nodes(tree.graph))
-  }
 }
