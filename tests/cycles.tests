@@ -1,6 +1,6 @@
 import regions { Strays, cycle_groups }
 import ./model { cycles, leads_to }
-import ./samples { draw, drawings, flow_of, index_of }
+import ./samples { draw, drawings, flow_of, index_of, larger_drawings }
 
 test "the edges before and after a choice are on the same cycles, and so are a branch's" {
   expect cycle_groups(flow_of(draw("ab bc cd bd de")))
@@ -25,6 +25,22 @@ test "two links share a group exactly when they're on the same cycles" {
     expect groups.flat_map(group => group).sorted() == every_link
     for group in groups {
       expect group.sorted() == every_link.filter(link => cycles_of[link] == cycles_of[group[0]])
+    }
+  }
+}
+
+test "in a larger graph, links share a group exactly when neither has a way round without the other" {
+  for drawing in larger_drawings(60) {
+    links = drawing.links()
+    goes_round = List.filled_by(links.size, link => List.filled_by(links.size, avoided => {
+      link != avoided and drawing.reached_without(avoided, links[link].1)[links[link].0]
+    }))
+
+    every_link = List.filled_by(links.size, link => link)
+    for group in cycle_groups(flow_of(drawing)) {
+      first = index_of(drawing, group[0])
+      expect group.map(link => index_of(drawing, link)).sorted()
+        == every_link.filter(link => not goes_round[first][link] and not goes_round[link][first])
     }
   }
 }

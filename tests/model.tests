@@ -39,6 +39,23 @@ pub fn cycles(links: [(Int, Int)]) -> List<List<Int>> {
   found
 }
 
+// Which nodes an origin leads to without one of the links. It's quick enough for larger graphs.
+pub fn Drawing.reached_without(self, avoided: Int, origin: Int) -> List<Bool> {
+  links = @links()
+  var is_reached = List.filled_by(@node_count, node => node == origin), has_grown = true
+  while has_grown {
+    has_grown = false
+    for at, (source, target) in links {
+      if at != avoided and is_reached[source] and not is_reached[target] {
+        is_reached[target] = true
+        has_grown = true
+      }
+    }
+  }
+
+  is_reached
+}
+
 // The links that enter a set of nodes, as indexes into `links()`. The closing link comes from
 // outside, even if the set has the end.
 pub fn Drawing.ways_in(self, nodes: [Int]) -> List<Int> {

@@ -87,6 +87,11 @@ pub fn drawings(count: Int, max_nodes: Int) -> List<Drawing> {
   small_drawings() + List.filled_by(count, seed => random_drawing(seed, max_nodes))
 }
 
+// Graphs with too many cycles and selections to list them all.
+pub fn larger_drawings(count: Int) -> List<Drawing> {
+  List.filled_by(count, seed => random_drawing(seed, 60))
+}
+
 // Every set of a drawing's nodes but the empty one.
 pub fn selections(drawing: Drawing) -> List<List<Int>> {
   nodes = drawing.nodes()

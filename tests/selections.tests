@@ -1,6 +1,7 @@
+import random
 import regions { Boundary, Tree, analyze }
-import ./model { is_subset }
-import ./samples { draw, drawings, flow_of, index_of, letters, selections }
+import ./model { Drawing, is_subset }
+import ./samples { draw, drawings, flow_of, index_of, larger_drawings, letters, selections }
 
 // A row of four: a, a choice from b to e, f and g.
 fn sample() -> Tree { analyze(flow_of(draw("ab bc bd ce de ef fg"))) }
@@ -80,6 +81,47 @@ test "lifting and widening agree with a count of the edges that cross" {
 
       fewest = liftable.filter(nodes => is_subset(selection, nodes)).min_by(nodes => nodes.size)
       expect some(tree.widen(selection).sorted()) == fewest
+    }
+  }
+}
+
+// Each set with one way in and one way out is what its entry leads to without its exit.
+fn liftable_sets(drawing: Drawing) -> List<List<Int>> {
+  links = drawing.links()
+  var sets = List<List<Int>>()
+  for exit in 0..links.size {
+    for entry in links {
+      is_reached = drawing.reached_without(exit, entry.1)
+      nodes = drawing.nodes().filter(node => is_reached[node])
+      if not sets.has(nodes) and drawing.has_one_way_in_and_out(nodes) { sets.push(nodes) }
+    }
+  }
+
+  sets
+}
+
+test "in a larger graph, widening gives the smallest set with one way in and out" {
+  var rng = random.new(1)
+  for drawing in larger_drawings(30) {
+    tree = analyze(flow_of(drawing))
+    sets = liftable_sets(drawing)
+    for nodes in sets { expect tree.widen(nodes).sorted() == nodes }
+    for _ in 0..50 {
+      selection = List.filled_by(1 + rng.below(3), _ => rng.below(drawing.node_count))
+      fewest = sets.filter(nodes => is_subset(selection, nodes)).min_by(nodes => nodes.size)
+      expect some(tree.widen(selection).sorted()) == fewest
+    }
+  }
+}
+
+test "a boundary has the closing link first, and then the edges in rising order" {
+  for drawing in drawings(100, 7) {
+    tree = analyze(flow_of(drawing))
+    for selection in selections(drawing) {
+      Boundary { ways_in, ways_out } = tree.boundary(selection.reversed())
+      for ways in [ways_in, ways_out] {
+        expect ways.map(link => if link is :edge(edge) { edge } else { -1 }).is_sorted()
+      }
     }
   }
 }

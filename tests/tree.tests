@@ -54,6 +54,21 @@ test "a region's own nodes and its children share out its nodes" {
   }
 }
 
+fn descendants(tree: Tree, id: Int) -> List<Int> {
+  tree.regions[id].children.flat_map(child => [child] + descendants(tree, child))
+}
+
+test "the regions are in outline order, and only a row's children aren't in their entries' order" {
+  for drawing in drawings(500, 40) {
+    tree = analyze(flow_of(drawing))
+    expect [0] + descendants(tree, 0) == List.filled_by(tree.regions.size, id => id)
+    for id, region in tree.regions {
+      entries = region.children.map(child => index_of(drawing, tree.regions[child].entry))
+      expect tree.own_nodes(id).is_empty() or entries.is_sorted()
+    }
+  }
+}
+
 // Two sets with one way in and out can overlap, as ab and bc do in a row of three. The tree has to
 // hold exactly those that overlap no other.
 test "the regions are the sets with one way in and out that no other such set cuts across" {
