@@ -95,7 +95,6 @@ fn check_nesting(regions: [Region], node_count: Int) -> Bool {
     var earlier = id - 1
     while earlier > parent {
       invariant every between in earlier + 1..id { regions[between].limit <= region.first }
-      invariant earlier < id
       decreases earlier
 
       if regions[earlier].limit > region.first { return false }

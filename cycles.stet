@@ -29,10 +29,8 @@ pub fn groups(flow: FlowGraph) -> List<List<Link>> {
   // start meets them in order.
   edges = edges_from_start(flow)
   for at, edge in edges {
-    invariant group_led_by.size == leaders.size, found.size > 0
     invariant every group in found { group.size > 0 and is_chain(flow, group) }
     invariant found[0][0] is :closing
-    invariant every group in found { group[1..].all(link => link is not :closing) }
     invariant every led in group_led_by { led is not some(group) or 0 <= group < found.size }
     invariant every leader in 0..leaders.size {
       every other in 0..leader {
@@ -84,6 +82,16 @@ fn edges_from_start(flow: FlowGraph) -> List<Int> {
   proof no_way_in(flow, nodes_where(flow.node_count, node => is_seen.get(node) == false))
   prove every node in 0..flow.node_count {
     any at in 0..nodes.size { nodes[at] == node }
+  }
+
+  // Each node but the start was reached from an earlier one.
+  prove every at in 0..nodes.size {
+    nodes[at] == flow.start
+      or any earlier in 0..at { flow.edges.has((Int(nodes[earlier]), Int(nodes[at]))) }
+  }
+
+  prove every e in 0..flow.edges.size {
+    flow.edges[e] == (flow.tail(:edge(e)), flow.head(:edge(e)))
   }
 
   prove every at in 0..nodes.size {
@@ -179,7 +187,6 @@ fn search(network: Network, root: Size, edges: ProofOnly<List<(Int, Int)>>) -> S
   ranks[root] = 0
   var rank = 0
   loop {
-    invariant ranks.size == node_count and followed.size == node_count and 0 <= rank < visits.size
     invariant visits.size + ranks.count(each => each == unvisited) == node_count
     invariant is_tree(visits, node_count), is_ranked(visits, ranks, edges), ranks[root] == 0
     invariant every later in visits.size..node_count { followed[later] == 0 }
@@ -210,8 +217,6 @@ fn search(network: Network, root: Size, edges: ProofOnly<List<(Int, Int)>>) -> S
       next = Int(network.successors(node)[at])
       if ranks[next] != unvisited { continue }
       edge = network.out_edges(node)[at]
-      prove joins(edges, edge, node, next)
-      prove visits.size < node_count
       visits.push(Visit { node: next, edge, parent: rank, limit: node_count })
       rank = visits.size - 1
       ranks[next] = rank
@@ -228,7 +233,6 @@ fn search(network: Network, root: Size, edges: ProofOnly<List<(Int, Int)>>) -> S
       }
 
       proof connected_graph_is_visited(edges, ranks, root)
-      prove visits.size == node_count
       return Search { visits, ranks }
     }
   }
@@ -323,21 +327,13 @@ fn find_leaders(visits: [Visit], brackets: [Bracket], edge_count: Size) -> List<
   var leaders = List.filled_by(edge_count, edge => edge)
   var skips = List.filled_by(visits.size, rank => rank)
   for at, bracket in brackets {
-    invariant leaders.size == edge_count, are_skips(visits, skips)
-    invariant every leader in leaders { 0 <= leader < edge_count }
-    invariant every each in brackets { leaders[each.edge] == each.edge }
+    // A rank is skipped once its tree edge has been taken, and by then it has its leader.
     invariant every other in 0..visits.size {
       (skips[other] != other) == (taker(visits, brackets, other) < at)
     }
 
     invariant every other in 0..visits.size {
       skips[other] == other or has_leader(visits, brackets, leaders, other)
-    }
-
-    prove every other in 0..visits.size {
-      if taker(visits, brackets, other) == at { counts[other] >= 1 }
-    } by {
-      lone_bracket(visits, brackets, other, at)
     }
 
     var leader = bracket.edge, count = 1
@@ -352,10 +348,6 @@ fn find_leaders(visits: [Visit], brackets: [Bracket], edge_count: Size) -> List<
         (skips[other] != other)
           == (taker(visits, brackets, other) < at
             or (taker(visits, brackets, other) == at and other > rank))
-      }
-
-      invariant every other in 0..visits.size {
-        skips[other] == other or has_leader(visits, brackets, leaders, other)
       }
 
       invariant every other in 0..visits.size {
@@ -399,15 +391,8 @@ fn first_untaken(edit skips: [Int], lowest: Int, visits: ProofOnly<List<Visit>>)
 
   var rank = lowest
   while skips[rank] != rank {
+    // A skip that's made longer still only passes ranks that are taken.
     invariant are_skips(visits, skips), is_below(visits, lowest, rank)
-    invariant every other in 0..skips.size {
-      (skips[other] == other) == ((old skips)[other] == other)
-    }
-
-    invariant every passed in rank + 1..lowest + 1 {
-      if is_below(visits, lowest, passed) { skips[passed] != passed }
-    }
-
     decreases rank
 
     skips[rank] = skips[skips[rank]]

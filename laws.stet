@@ -40,8 +40,6 @@ pub proof fn parents_and_children_agree(tree: Tree, id: Int) {
       }
     }
   }
-
-  shape.children_are_in_order(tree.graph, tree.layout(), id)
 }
 
 // A region with no nodes of its own is a sequence, and each child leads to the next.
@@ -83,8 +81,6 @@ pub proof fn same_cycles_enclose_nodes(graph: FlowGraph, a: Link, b: Link) {
       not (graph.is_only_way_in(a, nodes) and graph.is_only_way_out(b, nodes))
         and not (graph.is_only_way_in(b, nodes) and graph.is_only_way_out(a, nodes))
     } by {
-      lifting.only_ways_are_bounds(graph, nodes, a, b)
-      lifting.only_ways_are_bounds(graph, nodes, b, a)
       cuts.is_cut_by(graph, a, b, lifting.set_of(graph, nodes))
     }
   }
@@ -153,12 +149,6 @@ pub proof fn a_label_fits_its_region(tree: Tree, id: Int) {
 
   layout = tree.layout()
   shape.own_nodes_come_first(tree.graph, layout, id)
-  unfold nesting.is_labeled(
-    tree.graph,
-    layout.span(id),
-    layout.child_spans(id),
-    tree.regions[id].kind,
-  )
   prove every at in 0..tree.regions[id].children.size {
     layout.child_spans(id)[at] == layout.span(tree.regions[id].children[at])
   }

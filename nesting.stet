@@ -91,24 +91,12 @@ fn groups_by_first_edge(flow: FlowGraph, groups: [List<Link>]) -> List<Int?> {
   proved require are_chains(flow, groups)
   claim marks_groups(flow, groups, result)
 
-  prove every g in 0..groups.size { flow.has_link(groups[g][0]) }
   prove every g in 0..groups.size {
     every h in 0..g { groups[g][0] != groups[h][0] }
-  } by {
-    steps.group_has_its_cuts(flow, groups, g)
   }
 
   var group_from = List<Int?>.filled(flow.edges.size, none)
   for at, group in groups {
-    invariant group_from.size == flow.edges.size
-    invariant every edge in 0..group_from.size {
-      group_from[edge] is not some(g) or first_of(groups, g) == :edge(edge)
-    }
-
-    invariant every g in 0..at {
-      first_of(groups, g) is not :edge(edge) or group_from[edge] == g
-    }
-
     if group[0] is :edge(edge) { group_from[edge] = at }
   }
 
@@ -138,7 +126,6 @@ fn Layout.add_region(
   if links.size > 2 {
     plan = steps_of(links)
     proof row_is_plan(flow, links, plan)
-    proof unfold is_labeled(flow, span_of(links), spans_of(plan), kind)
   } else {
     inner = @add_own_nodes(flow, groups, group_from, entry, proof_only(exit))
     skeleton = @skeleton(flow, groups, inner, entry, exit, first)
@@ -179,9 +166,7 @@ fn chains_of(groups: [List<Link>], inner: [Int]) -> List<Chain> {
   claim are_chains_of(groups, inner, result)
 
   var plan = List<Chain>()
-  for done, group in inner {
-    invariant are_chains_of(groups, inner[..done], plan)
-
+  for group in inner {
     if groups[group].size > 1 { plan.push(Chain { links: groups[group] }) }
   }
 
@@ -286,9 +271,6 @@ fn Layout.sort_order_from(edit self, first: Size) {
 
   @order[first..].sort()
   prove every at in first..@order.size { @is_owned(@order[at]) and @positions[@order[at]] >= first }
-  prove every later in first..@order.size {
-    every earlier in first..later { @order[earlier] != @order[later] }
-  }
 
   prove every node in 0..@owners.size {
     if @is_owned(node) and @positions[node] >= first {
@@ -296,16 +278,7 @@ fn Layout.sort_order_from(edit self, first: Size) {
     }
   }
 
-  for position in first..@order.size {
-    invariant @positions.size == @owners.size
-    invariant every done in first..position { @positions[@order[done]] == done }
-    invariant every node in 0..@owners.size {
-      (@is_owned(node) and (old @positions)[node] >= first)
-        or @positions[node] == (old @positions)[node]
-    }
-
-    @positions[@order[position]] = position
-  }
+  for position in first..@order.size { @positions[@order[position]] = position }
 }
 
 // A region's own nodes are the last in `order`, from `first` on, and `inner` are the groups that

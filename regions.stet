@@ -63,7 +63,19 @@ pub fn cycle_groups(graph: FlowGraph) -> List<List<Link>> fails Strays {
 
   strays = graph.strays()
   if not strays.is_empty() { fail strays }
-  cycles.groups(graph)
+  groups = cycles.groups(graph)
+
+  // A link encloses nothing with itself, unless it's the closing link.
+  prove every group in groups { flow.has_no_repeats(group) } by {
+    prove every later in 1..group.size {
+      every earlier in 0..later { group[earlier] != group[later] }
+    } by {
+      prove group[1..][later - 1] is not :closing
+      unfold chains.encloses(graph, group[earlier], group[later])
+    }
+  }
+
+  groups
 }
 
 // The regions of a graph. A region's id is its index in `regions`. The root, which holds every
@@ -316,7 +328,6 @@ fn Tree.part_of_row(self, id: Int, selection: [Int]) -> (Size, Size) {
   children = @regions[id].children
   from = @child_at(id, lowest)
   to = @child_at(id, highest)
-  prove from <= to
   prove lifting.is_touched(@layout(), children[from], selection),
     lifting.is_touched(@layout(), children[to], selection)
   (@regions[children[from]].first, @regions[children[to]].limit)

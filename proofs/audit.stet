@@ -67,8 +67,5 @@ pub proof fn complete_layout_is_sound(flow: FlowGraph, layout: Layout) {
         and crosses(flow, layout, link, :outward, layout.regions[id])
           == (link == layout.regions[id].exit)
     }
-  } by {
-    nesting.range_is_between(flow, layout, id)
-    prove flow.has_link(link) == is_link(flow, link)
   }
 }

@@ -64,18 +64,11 @@ pub proof fn encloses_set(flow: FlowGraph, entry: Link, exit: Link, set: NodeSet
   } by {
     only_one_set(flow, entry, exit, set, other)
   }
-
-  unfold between(flow, entry, exit)
-  prove every node in 0..flow.node_count { between(flow, entry, exit).has(node) == set.has(node) }
-  unfold encloses(flow, entry, exit)
 }
 
 pub proof fn enclosing_links_are_a_cut(flow: FlowGraph, entry: Link, exit: Link) {
   require encloses(flow, entry, exit)
   claim is_cut(flow, entry, exit)
-
-  unfold encloses(flow, entry, exit)
-  cuts.is_cut_by(flow, entry, exit, between(flow, entry, exit))
 }
 
 // The links of a cut enclose some nodes in one order or the other, and in both if one is the
@@ -85,7 +78,6 @@ pub proof fn cut_encloses(flow: FlowGraph, a: Link, b: Link) {
   claim encloses(flow, a, b) or encloses(flow, b, a)
   claim if a is :closing or b is :closing { encloses(flow, a, b) }
 
-  unfold is_cut(flow, a, b)
   prove every set: NodeSet {
     if cuts_off(flow, a, b, set) {
       encloses(flow, a, b) or (encloses(flow, b, a) and a is not :closing and b is not :closing)

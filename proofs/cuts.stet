@@ -62,7 +62,6 @@ proof fn cycle_comes_out(flow: FlowGraph, links: [Link], a: Link, b: Link, set: 
 
   if links.has(b) { return }
   entered = links.find(a) else return
-  cut_goes_both_ways(flow, a, b, set)
   side = set.has(flow.head(a))
   prove every at in entered..links.size { set.has(flow.head(links[at])) == side }
   prove every at in 0..entered + 1 { set.has(flow.tail(links[at])) == side }
@@ -91,7 +90,6 @@ proof fn can_go_on(flow: FlowGraph, first: Link, avoided: Link, next: Link) {
   require flow.has_link(next), next != avoided, can_go(flow, first, avoided, flow.tail(next))
   claim can_go(flow, first, avoided, flow.head(next))
 
-  unfold can_go(flow, first, avoided, flow.tail(next))
   goal = flow.head(next)
   prove every path: Path {
     if goes(flow, path.links, first, avoided, flow.tail(next)) {
@@ -134,10 +132,8 @@ pub proof fn same_cycles_are_cuts(flow: FlowGraph, a: Link, b: Link) {
   require flow.is_all_on_routes(), flow.has_link(a), flow.has_link(b)
   claim flow.are_on_same_cycles(a, b) == is_cut(flow, a, b)
 
-  unfold flow.are_on_same_cycles(a, b)
-  if a == b {
-    is_cut_by(flow, a, b, NodeSet { flags: [] })
-  } else if flow.are_on_same_cycles(a, b) {
+  if a == b { return }
+  if flow.are_on_same_cycles(a, b) {
     // What's beyond `a` and what's beyond `b` share out the nodes.
     no_way_back(flow, a, b)
     no_way_back(flow, b, a)
@@ -146,15 +142,14 @@ pub proof fn same_cycles_are_cuts(flow: FlowGraph, a: Link, b: Link) {
     all_or_nothing(flow, nodes_where(flow.node_count, node => one.has(node) or other.has(node)))
     all_or_nothing(flow, nodes_where(flow.node_count, node => one.has(node) and other.has(node)))
     prove every node in 0..flow.node_count { one.has(node) != other.has(node) }
-    is_cut_by(flow, a, b, one)
   } else {
-    unfold is_cut(flow, a, b)
     prove every set: NodeSet {
       if cuts_off(flow, a, b, set) { flow.are_on_same_cycles(a, b) }
     } by {
       prove every path: Path {
         if flow.is_cycle(path.links) { path.links.has(a) == path.links.has(b) }
       } by {
+        // A cycle that has either link has the other.
         cycle_comes_out(flow, path.links, a, b, set)
         cycle_comes_out(flow, path.links, b, a, set)
       }
@@ -215,14 +210,8 @@ pub proof fn cuts_do_not_cross(
   claim a != c, a != d, b != c, b != d
   claim one.has(flow.head(c)) == one.has(flow.head(d))
 
-  is_cut_by(flow, a, b, one)
-  is_cut_by(flow, c, d, other)
   cuts_join(flow, a, b, c)
   cuts_join(flow, c, d, a)
-  cuts_join(flow, c, d, b)
-  cuts_join(flow, a, b, a)
-  if is_cut(flow, c, b) { cuts_join(flow, c, b, a) }
-  prove a != c, a != d, b != c, b != d
   if one.has(flow.head(c)) == one.has(flow.head(d)) { return }
 
   // Of the four corners that the two sets make, this one is next to `c` and away from `a`.
@@ -233,6 +222,6 @@ pub proof fn cuts_do_not_cross(
   if other.has(flow.head(a)) == other.has(flow.head(b)) {
     no_link_crosses_alone(flow, c, corner)
   } else {
-    is_cut_by(flow, b, c, corner)
+    is_cut_by(flow, b, c, corner)  // Then all four would be on the same cycles.
   }
 }

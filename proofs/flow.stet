@@ -131,9 +131,6 @@ proof fn place_holds_edge(network: Network, edges: [(Int, Int)], edge: Int) {
       }
     }
   }
-
-  unfold place_of(network, edges, edge)
-  prove any number in network.out_edges(edges[edge].0) { number == edge }
 }
 
 // A network has just as many places as there are edges, so it can't list one twice.
@@ -144,20 +141,11 @@ proof fn lists_edges_once(network: Network, edges: [(Int, Int)], node: Size, at:
 
   prove every a in 0..edges.size {
     every b in 0..a { place_of(network, edges, a) != place_of(network, edges, b) }
-  } by {
-    place_holds_edge(network, edges, a)
-    unfold place_of(network, edges, b)
-    prove any number in network.out_edges(edges[b].0) { number == b }
-  }
-
-  prove every e in 0..edges.size { 0 <= place_of(network, edges, e) < edges.size } by {
-    place_holds_edge(network, edges, e)
   }
 
   pigeonhole_in_range(range_list(0, edges.size), e => place_of(network, edges, e), 0, edges.size)
   place = network.graph.first_edge(node) + at
   prove 0 <= place < edges.size
-  prove any e in 0..edges.size { place_of(network, edges, e) == place }
   prove every e in 0..edges.size {
     if place_of(network, edges, e) == place { network.out_edges(node)[at] == e }
   } by {

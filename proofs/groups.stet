@@ -25,7 +25,6 @@ proof fn earlier_link_encloses(flow: FlowGraph, edges: [Int], link: Link, at: In
   later = Link.edge(edges[at])
   chains.cut_encloses(flow, link, later)
   if encloses(flow, later, link) {
-    unfold encloses(flow, later, link)
     prove every earlier in 0..at {
       not chains.between(flow, later, link).has(flow.tail(:edge(edges[earlier])))
     }

@@ -43,8 +43,6 @@ proof fn no_edges_left(edges: [(Int, Int)], is_left: [Bool], node: Int) {
   claim 0 <= edges_left(edges, is_left, node) <= edges.size
   claim (edges_left(edges, is_left, node) == 0)
     == every e in 0..edges.size { not is_left_to(edges, is_left, e, node) }
-
-  count_range(range_list(0, edges.size), e => is_left_to(edges, is_left, e, node))
 }
 
 proof fn runs_forward_by(skeleton: Skeleton, order: Order) {

@@ -65,9 +65,6 @@ proof fn inner_groups_lead_straight(
   }
 
   parts_are_groups(groups, inner, plan)
-  unfold is_step(flow, step.entry, step.exit)
-  unfold encloses(flow, step.entry, step.exit)
-  prove every g in inner { flow.has_link(first_of(groups, g)) and groups[g].size > 0 }
   prove every e in 0..flow.edges.size {
     if flow.edges[e] == (from, to) {
       any g in inner {
@@ -75,14 +72,11 @@ proof fn inner_groups_lead_straight(
       }
     }
   } by {
-    prove flow.tail(:edge(e)) == from, flow.head(:edge(e)) == to
     own.edge_starts_group(flow, groups, step.entry, step.exit, :edge(e))
     prove every g in 0..groups.size {
       if first_of(groups, g) == :edge(e) { inner.has(g) and groups[g].size == 1 }
     } by {
-      own.inner_group_returns(flow, groups, step.entry, step.exit, g)
       unfold encloses(flow, first_of(groups, g), last_of(groups, g))
-      prove not own.is_in_group(flow, groups, g, to)
     }
   }
 }
@@ -114,11 +108,6 @@ proof fn skeleton_labels_step(
   claim is_labeled(flow, step, spans_of(plan), kind)
 
   parts_are_groups(groups, inner, plan)
-  prove every g in inner {
-    step.owns(flow, flow.head(last_of(groups, g))) and last_of(groups, g) is :edge(_)
-  } by {
-    own.inner_group_returns(flow, groups, step.entry, step.exit, g)
-  }
 
   prove every from in 0..nodes.size {
     every to in 0..nodes.size {
@@ -127,10 +116,6 @@ proof fn skeleton_labels_step(
   } by {
     inner_groups_lead_straight(flow, groups, step, inner, plan, nodes[from], nodes[to])
   }
-
-  prove depicts(flow, step, spans_of(plan), picture)
-  prove step.owns(flow, nodes[skeleton.start])
-  unfold is_labeled(flow, step, spans_of(plan), kind)
 }
 
 // The own nodes that run after a turn, and the parts that lead to them.
@@ -172,9 +157,7 @@ proof fn edges_run_forward(
   }
 
   nodes = picture.nodes
-  prove every part in parts { chains.bounds(flow, part.entry, part.exit, part.nodes(flow)) } by {
-    unfold encloses(flow, part.entry, part.exit)
-  }
+  prove every part in parts { chains.bounds(flow, part.entry, part.exit, part.nodes(flow)) }
 
   prove every a in 0..nodes.size {
     every b in 0..nodes.size {
@@ -182,20 +165,10 @@ proof fn edges_run_forward(
     }
   }
 
-  prove every part in parts {
-    every node in nodes { not part.nodes(flow).has(node) }
-  }
-
-  prove every at in 0..nodes.size {
-    later.has(nodes[at]) == (order.turns[at] > order.turns[from])
-  }
-
-  prove flow.edges.has((flow.tail(link), flow.head(link)))
   if nodes.find(flow.tail(link)) is some(source) {
     if order.turns[source] < order.turns[from] { return }
-    if nodes.find(flow.head(link)) is some(target) {
-      prove leads_straight(flow, parts, nodes[source], nodes[target])
-    } else if parts.first_where(part => part.nodes(flow).has(flow.head(link))) is some(part) {
+    if nodes.has(flow.head(link)) { return }
+    if parts.first_where(part => part.nodes(flow).has(flow.head(link))) is some(part) {
       prove part.entry == link, nodes.has(flow.head(part.exit))
       target = nodes.find(flow.head(part.exit)) else return
       prove leads_straight(flow, parts, nodes[source], nodes[target])
@@ -243,13 +216,11 @@ pub proof fn label_rules_out_cycles(
   require every link in cycle { is_inside(flow, link, whole.nodes(flow)) }
   claim not whole.owns(flow, flow.tail(cycle[at]))
 
-  unfold is_labeled(flow, whole, parts, kind)
   prove every picture: Picture {
     if depicts(flow, whole, parts, picture) and picture.skeleton.deserves(kind) {
       not whole.owns(flow, flow.tail(cycle[at]))
     }
   } by {
-    unfold picture.skeleton.can_repeat()
     if kind is :sequence {
       forward_step_has_no_cycle(
         flow,

@@ -39,36 +39,6 @@ proof fn brackets_reach_up(
     == every bracket in brackets { spans(visits, bracket, low) == spans(visits, bracket, high) }
 
   prove is_below(visits, low, high)
-  prove every bracket in brackets {
-    if spans(visits, bracket, low) { spans(visits, bracket, high) }
-  }
-
-  more_brackets_count_higher(visits, brackets, low, high)
-}
-
-proof fn more_brackets_count_higher(visits: [Visit], brackets: [Bracket], low: Int, high: Int) {
-  require every bracket in brackets {
-    if spans(visits, bracket, low) { spans(visits, bracket, high) }
-  }
-
-  claim bracket_count(visits, brackets, low) <= bracket_count(visits, brackets, high)
-  claim (bracket_count(visits, brackets, low) == bracket_count(visits, brackets, high))
-    == every bracket in brackets { spans(visits, bracket, low) == spans(visits, bracket, high) }
-
-  if brackets.size > 0 {
-    more_brackets_count_higher(visits, brackets[..brackets.size - 1], low, high)
-  }
-}
-
-proof fn lone_bracket(visits: [Visit], brackets: [Bracket], rank: Int, at: Int) {
-  require 0 <= at < brackets.size, spans(visits, brackets[at], rank)
-  claim bracket_count(visits, brackets, rank) >= 1
-  claim (bracket_count(visits, brackets, rank) == 1)
-    == every other in 0..brackets.size { other == at or not spans(visits, brackets[other], rank) }
-
-  if at < brackets.size - 1 {
-    lone_bracket(visits, brackets[..brackets.size - 1], rank, at)
-  }
 }
 
 // Whether an edge is the leader of those that one bracket takes and that have this count. That's
@@ -173,7 +143,6 @@ proof fn tree_joins_all(tree: Search, edges: [(Int, Int)], set: NodeSet) {
 
   claim every edge in 0..edges.size { not crosses(edges, edge, set) }
 
-  tree_edges_differ(tree, edges)
   prove every rank in 1..tree.visits.size { not crosses(edges, tree.visits[rank].edge, set) }
   prove every rank in 0..tree.visits.size {
     set.has(tree.visits[rank].node) == set.has(tree.visits[0].node)
@@ -264,6 +233,7 @@ proof fn tree_edges_share_leaders(
   claim (leaders[visits[low].edge] == leaders[visits[high].edge])
     == every bracket in brackets { spans(visits, bracket, low) == spans(visits, bracket, high) }
 
+  // A leader stands for one taker and one count.
   prove (leaders[visits[low].edge] == leaders[visits[high].edge])
     == (taker(visits, brackets, low) == taker(visits, brackets, high)
       and bracket_count(visits, brackets, low) == bracket_count(visits, brackets, high))
@@ -286,8 +256,6 @@ proof fn bracket_leads_tree_edge(
   require has_leader(visits, brackets, leaders, rank), taker(visits, brackets, rank) < brackets.size
   claim (leaders[visits[rank].edge] == brackets[at].edge)
     == every other in 0..brackets.size { spans(visits, brackets[other], rank) == (other == at) }
-
-  lone_bracket(visits, brackets, rank, taker(visits, brackets, rank))
 }
 
 proof fn leaders_follow_brackets(
@@ -308,8 +276,11 @@ proof fn leaders_follow_brackets(
   visits = tree.visits
   rank_a = lower_rank(tree, edges, a)
   rank_b = lower_rank(tree, edges, b)
+
+  // Every tree edge has been given a leader.
   if is_tree_edge(tree, edges, a) { tree_edge_is_taken(tree, edges, brackets, root, rank_a) }
   if is_tree_edge(tree, edges, b) { tree_edge_is_taken(tree, edges, brackets, root, rank_b) }
+
   if is_tree_edge(tree, edges, a) and is_tree_edge(tree, edges, b) {
     tree_edges_share_leaders(visits, brackets, leaders, max(rank_a, rank_b), min(rank_a, rank_b))
   } else if is_tree_edge(tree, edges, a)
@@ -330,12 +301,6 @@ proof fn numbered_cut(flow: FlowGraph, edges: [(Int, Int)], a: Link, b: Link, se
   require edges == flow.edges + [(flow.end, flow.start)], flow.has_link(a), flow.has_link(b)
   claim cuts.cuts_off(flow, a, b, set)
     == separates(edges, number_of(flow, a), number_of(flow, b), set)
-
-  prove every link: Link {
-    if flow.has_link(link) {
-      edges[number_of(flow, link)] == (flow.tail(link), flow.head(link))
-    }
-  }
 
   prove edges[flow.edges.size] == (flow.tail(:closing), flow.head(:closing))
   prove every edge in 0..flow.edges.size {
@@ -373,10 +338,7 @@ proof fn same_brackets_are_cuts(
   if have_same_brackets(tree, edges, brackets, one, other) {
     parted = parted_by(tree, edges, one, other)
     same_brackets_separate(tree, edges, brackets, one, other, parted)
-    numbered_cut(flow, edges, a, b, parted)
-    cuts.is_cut_by(flow, a, b, parted)
   } else {
-    unfold cuts.is_cut(flow, a, b)
     prove every set: NodeSet { not cuts.cuts_off(flow, a, b, set) } by {
       numbered_cut(flow, edges, a, b, set)
       same_brackets_separate(tree, edges, brackets, one, other, set)

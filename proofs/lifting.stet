@@ -16,15 +16,7 @@ pub proof fn only_ways_are_bounds(flow: FlowGraph, nodes: [Int], entry: Link, ex
   claim (flow.is_only_way_in(entry, nodes) and flow.is_only_way_out(exit, nodes))
     == bounds(flow, entry, exit, set_of(flow, nodes))
 
-  prove every link: Link {
-    flow.enters(link, nodes)
-        == (flow.has_link(link) and chains.goes_in(flow, link, set_of(flow, nodes)))
-      and flow.leaves(link, nodes)
-        == (flow.has_link(link) and chains.comes_out(flow, link, set_of(flow, nodes)))
-  }
-
   prove flow.enters(:closing, nodes) == set_of(flow, nodes).has(flow.start)
-  prove flow.leaves(:closing, nodes) == set_of(flow, nodes).has(flow.end)
 }
 
 // What two links enclose is inside a step, or else has all of the step or none.
@@ -39,10 +31,6 @@ proof fn nothing_cuts_a_step(flow: FlowGraph, entry: Link, exit: Link, a: Link, 
     is_subset(flow, step, set) or are_apart(flow, step, set)
   }
 
-  unfold is_step(flow, entry, exit)
-  unfold encloses(flow, entry, exit)
-  unfold encloses(flow, a, b)
-  chains.enclosing_links_are_a_cut(flow, a, b)
   if is_cut(flow, entry, a) { cuts.cuts_join(flow, entry, a, b) }
   if is_inside(flow, a, step) or is_inside(flow, b, step) {
     steps.nest(flow, entry, exit, a, b)
@@ -107,7 +95,6 @@ proof fn nothing_cuts_a_child(flow: FlowGraph, layout: Layout, id: Int, a: Link,
   claim set.has(flow.head(child.entry)) == has_child(flow, layout, id, at, set)
   claim set.has(flow.tail(child.exit)) == has_child(flow, layout, id, at, set)
 
-  tree.children_make_a_row(flow, layout, id)
   nesting.range_is_between(flow, layout, layout.regions[id].children[at])
   nothing_cuts_a_step(flow, child.entry, child.exit, a, b)
 }
@@ -152,7 +139,6 @@ proof fn no_gap_in_row(
     way_out = layout.regions[children[low + 1]].entry
     way_in = layout.regions[children[high - 1]].exit
     unfold encloses(flow, a, b)
-    unfold encloses(flow, way_out, way_in)
     prove way_out == b, way_in == a
     steps.join_in_a_row(flow, a, b, a)
     unfold encloses(flow, a, a)
@@ -333,7 +319,6 @@ pub proof fn span_is_fewest(
 
   region = layout.regions[id]
   if is_step(flow, region.entry, region.exit) {
-    nesting.range_is_between(flow, layout, id)
     range_is_liftable(flow, layout, first, limit, region.entry, region.exit)
   } else {
     prove every from in 0..region.children.size {
@@ -374,12 +359,10 @@ proof fn range_is_liftable(
   claim flow.is_liftable(layout.order[first..limit])
 
   nodes = layout.order[first..limit]
-  unfold encloses(flow, entry, exit)
   prove every node in 0..flow.node_count {
     set_of(flow, nodes).has(node) == between(flow, entry, exit).has(node)
   }
 
-  prove bounds(flow, entry, exit, set_of(flow, nodes))
   only_ways_are_bounds(flow, nodes, entry, exit)
 }
 
@@ -461,7 +444,5 @@ pub proof fn enclosed_nodes_are_listed(flow: FlowGraph, entry: Link, exit: Link)
     set_of(flow, nodes).has(node) == between(flow, entry, exit).has(node)
   }
 
-  prove bounds(flow, entry, exit, set_of(flow, nodes))
   only_ways_are_bounds(flow, nodes, entry, exit)
-  prove nodes.size <= flow.node_count, every node in nodes { flow.has_node(node) }
 }

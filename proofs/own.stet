@@ -56,8 +56,6 @@ pub proof fn ends_are_own(flow: FlowGraph, entry: Link, exit: Link) {
   claim flow.has_link(entry), flow.has_link(exit)
   claim is_own(flow, entry, exit, flow.head(entry)), is_own(flow, entry, exit, flow.tail(exit))
 
-  unfold is_step(flow, entry, exit)
-  unfold encloses(flow, entry, exit)
   prove every first: Link {
     every last: Link {
       if is_inside(flow, first, between(flow, entry, exit)) and encloses(flow, first, last) {
@@ -68,9 +66,6 @@ pub proof fn ends_are_own(flow: FlowGraph, entry: Link, exit: Link) {
   } by {
     steps.nest(flow, entry, exit, first, last)
   }
-
-  unfold is_own(flow, entry, exit, flow.head(entry))
-  unfold is_own(flow, entry, exit, flow.tail(exit))
 }
 
 // Of the edges that leave a step's own nodes, just the exit isn't the first of its group.
@@ -85,7 +80,6 @@ pub proof fn edge_starts_group(
   require is_own(flow, entry, exit, flow.tail(link))
   claim (link != exit) == any g in 0..groups.size { first_of(groups, g) == link }
 
-  unfold is_step(flow, entry, exit)
   unfold encloses(flow, entry, exit)
   unfold is_own(flow, entry, exit, flow.tail(link))
   chains.enclosing_links_are_a_cut(flow, entry, exit)
@@ -97,19 +91,9 @@ pub proof fn edge_starts_group(
     if link == exit {
       // The entry is in the same group, and can't come after the exit as well as before it.
       cuts.cuts_join(flow, entry, exit, exit)
-      if first == link {
-        prove encloses(flow, exit, entry)
-        steps.join_in_a_row(flow, entry, exit, entry)
-        unfold encloses(flow, entry, entry)
-      }
+      if first == link { steps.join_in_a_row(flow, entry, exit, entry) }
     } else if first != link {
-      prove encloses(flow, first, link)
-      unfold encloses(flow, first, link)
-      if is_cut(flow, entry, first) {
-        cuts.cuts_join(flow, entry, first, link)
-      } else {
-        steps.nest(flow, entry, exit, first, link)
-      }
+      if not is_cut(flow, entry, first) { steps.nest(flow, entry, exit, first, link) }
     }
   }
 }
@@ -130,18 +114,11 @@ pub proof fn inner_group_returns(
     if is_in_group(flow, groups, g, node) {
       between(flow, entry, exit).has(node) and not is_own(flow, entry, exit, node)
     }
-  } by {
-    unfold is_own(flow, entry, exit, node)
   }
 
   first = first_of(groups, g)
   last = last_of(groups, g)
   step = between(flow, entry, exit)
-  steps.group_has_its_cuts(flow, groups, g)
-  unfold is_step(flow, entry, exit)
-  unfold encloses(flow, entry, exit)
-  unfold is_own(flow, entry, exit, flow.tail(first))
-  prove is_inside(flow, first, step)
   if groups[g].size > 1 { steps.nest(flow, entry, exit, first, last) }
   prove every a: Link {
     every b: Link {
@@ -152,8 +129,6 @@ pub proof fn inner_group_returns(
   } by {
     group_ends_outside(flow, groups, g, a, b)
   }
-
-  unfold is_own(flow, entry, exit, flow.head(last))
 }
 
 // Two links that are on the same cycles enclose nodes in the order that their group has them.
@@ -164,12 +139,10 @@ proof fn group_holds_its_parts(flow: FlowGraph, groups: [List<Link>], g: Int, a:
 
   steps.group_has_its_cuts(flow, groups, g)
   chains.enclosing_links_are_a_cut(flow, a, b)
-  unfold encloses(flow, a, b)
   from = groups[g].find(a) else return
   to = groups[g].find(b) else return
   if to < from {
     steps.join_in_a_row(flow, a, b, a)
-    unfold encloses(flow, a, a)
   } else {
     steps.group_is_run(flow, groups, g)
     steps.run_holds_its_parts(flow, groups[g], from, to)
@@ -184,13 +157,9 @@ proof fn group_ends_outside(flow: FlowGraph, groups: [List<Link>], g: Int, a: Li
 
   first = first_of(groups, g)
   last = last_of(groups, g)
-  steps.group_has_its_cuts(flow, groups, g)
-  unfold encloses(flow, a, b)
   if groups[g].has(a) {
     group_holds_its_parts(flow, groups, g, a, b)
-    unfold encloses(flow, first, last)
   } else if groups[g].size > 1 {
-    if is_cut(flow, a, first) { cuts.cuts_join(flow, a, first, a) }
     steps.nest(flow, a, b, first, last)
   }
 }
@@ -212,7 +181,6 @@ pub proof fn inner_groups_are_apart(
 
   inner_group_returns(flow, groups, entry, exit, g)
   inner_group_returns(flow, groups, entry, exit, h)
-  steps.group_has_its_cuts(flow, groups, g)
   prove first_of(groups, g) != first_of(groups, h)
   unfold encloses(flow, first_of(groups, g), last_of(groups, g))
   unfold encloses(flow, first_of(groups, h), last_of(groups, h))
@@ -259,10 +227,7 @@ pub proof fn search_finds_own_nodes(
   claim every node in 0..flow.node_count { found.has(node) == is_own(flow, entry, exit, node) }
   claim is_shared_out(flow, groups, entry, exit)
 
-  prove is_own(flow, entry, exit, flow.head(entry))
-
   unfold is_step(flow, entry, exit)
-  unfold encloses(flow, entry, exit)
   missed = nodes_where(flow.node_count, node => {
     between(flow, entry, exit).has(node)
       and not found.has(node)
@@ -289,12 +254,7 @@ pub proof fn search_finds_own_nodes(
         not (is_in_group(flow, groups, g, node) and is_own(flow, entry, exit, node))
       }
     }
-  } by {
-    inner_group_returns(flow, groups, entry, exit, g)
   }
-
-  prove every node in 0..flow.node_count { not missed.has(node) }
-  unfold is_shared_out(flow, groups, entry, exit)
 }
 
 // Whether each node of a step is its own, or is in an inner group.
@@ -332,10 +292,7 @@ pub proof fn inner_group_holds(
       )
   }
 
-  unfold encloses(flow, a, b)
   unfold is_own(flow, entry, exit, flow.head(a))
-  unfold is_shared_out(flow, groups, entry, exit)
-  prove not is_own(flow, entry, exit, flow.head(a))
   prove every g in 1..groups.size {
     if is_in_group(flow, groups, g, flow.head(a)) {
       is_subset(flow, between(flow, a, b), between(flow, first_of(groups, g), last_of(groups, g)))

@@ -74,9 +74,6 @@ proof fn row_is_plan(flow: FlowGraph, links: [Link], plan: [Chain]) {
   prove not is_step(flow, links[0], links[last]) by {
     steps.join_in_a_row(flow, links[0], links[1], links[last])
     chains.enclosing_links_are_a_cut(flow, links[0], links[1])
-    unfold encloses(flow, links[0], links[1])
-    unfold encloses(flow, links[1], links[last])
-    unfold is_step(flow, links[0], links[last])
   }
 
   prove every at in 0..parts.size {
@@ -103,8 +100,6 @@ proof fn row_is_plan(flow: FlowGraph, links: [Link], plan: [Chain]) {
   } by {
     some_step_has(flow, links, last, node)
   }
-
-  unfold misses_no_part(flow, span_of(links), parts)
 }
 
 proof fn some_step_has(flow: FlowGraph, links: [Link], count: Int, node: Int) {
@@ -154,9 +149,6 @@ proof fn parts_are_groups(groups: [List<Link>], inner: [Int], plan: [Chain]) {
   claim every g in inner {
     if groups[g].size > 1 { spans_of(plan).has(span_of_group(groups, g)) }
   }
-
-  kept = with_regions(groups, inner)
-  prove every at in 0..plan.size { spans_of(plan)[at] == span_of_group(groups, kept[at]) }
 }
 
 proof fn inner_groups_are_plan(
@@ -173,16 +165,9 @@ proof fn inner_groups_are_plan(
   Span { entry, exit } = step
   kept = with_regions(groups, inner)
   parts = spans_of(plan)
-  prove every g in kept {
-    is_inner(flow, groups, entry, exit, g) and groups[g].size > 1
-  }
 
   prove every g in 0..groups.size {
     if is_inner(flow, groups, entry, exit, g) and groups[g].size > 1 { kept.has(g) }
-  }
-
-  prove every at in 0..parts.size {
-    parts[at] == Span { entry: first_of(groups, kept[at]), exit: last_of(groups, kept[at]) }
   }
 
   prove every g in kept {
@@ -220,10 +205,6 @@ proof fn inner_groups_are_plan(
   } by {
     own.inner_group_holds(flow, groups, entry, exit, a, b)
   }
-
-  unfold is_step(flow, entry, exit)
-  unfold own.is_shared_out(flow, groups, entry, exit)
-  unfold misses_no_part(flow, step, parts)
 }
 
 // Whether each edge that's the first of a group is marked with that group, and no other is marked.

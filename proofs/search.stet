@@ -74,7 +74,6 @@ proof fn closed_graph_is_connected(flow: FlowGraph, edges: [(Int, Int)]) {
   require flow.is_all_on_routes(), edges == flow.edges + [(flow.end, flow.start)]
   claim is_connected(edges, flow.node_count, flow.start)
 
-  prove every link: Link { edges.has((flow.tail(link), flow.head(link))) }
   prove every set: NodeSet {
     if not has_way_out(edges, set) {
       every node in 0..flow.node_count { set.has(node) == set.has(flow.start) }

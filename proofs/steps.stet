@@ -27,8 +27,6 @@ pub proof fn join_in_a_row(flow: FlowGraph, a: Link, b: Link, c: Link) {
       == (between(flow, a, b).has(node) or between(flow, b, c).has(node))
   }
 
-  unfold encloses(flow, a, b)
-  unfold encloses(flow, b, c)
   one = between(flow, a, b)
   other = between(flow, b, c)
   either = nodes_where(flow.node_count, node => one.has(node) or other.has(node))
@@ -47,20 +45,12 @@ pub proof fn nest(flow: FlowGraph, a: Link, b: Link, c: Link, d: Link) {
   claim is_subset(flow, between(flow, c, d), between(flow, a, b))
   claim not between(flow, c, d).has(flow.head(a)), not between(flow, c, d).has(flow.tail(b))
 
-  unfold encloses(flow, a, b)
-  unfold encloses(flow, c, d)
   outer = between(flow, a, b)
   inner = between(flow, c, d)
-  prove cuts_off(flow, a, b, outer), cuts_off(flow, c, d, inner)
-  if is_cut(flow, c, a) { cuts.cuts_join(flow, c, a, a) }
   cuts.cuts_do_not_cross(flow, a, b, outer, c, d, inner)
-  cuts.cuts_do_not_cross(flow, c, d, inner, a, b, outer)
-  prove is_inside(flow, c, outer), is_inside(flow, d, outer)
   cuts.all_or_nothing(flow, nodes_where(flow.node_count, node => {
     not outer.has(node) and inner.has(node) != inner.has(flow.head(a))
   }))
-
-  prove not inner.has(flow.head(a))
 }
 
 // A *step* runs from a link to the next one on the same cycles.
@@ -95,18 +85,11 @@ proof fn whole_chain_is_run(flow: FlowGraph, chain: [Link]) {
       not is_inside(flow, chain[other], between(flow, chain[at - 1], chain[at]))
     }
   } by {
-    unfold encloses(flow, chain[at - 1], chain[at])
     if other < at - 1 {
       join_in_a_row(flow, chain[other], chain[at - 1], chain[at])
-      unfold encloses(flow, chain[other], chain[at - 1])
     } else if other > at {
       join_in_a_row(flow, chain[at - 1], chain[at], chain[other])
-      unfold encloses(flow, chain[at], chain[other])
     }
-  }
-
-  prove every at in 1..chain.size { is_step(flow, chain[at - 1], chain[at]) } by {
-    unfold is_step(flow, chain[at - 1], chain[at])
   }
 }
 
@@ -114,21 +97,16 @@ pub proof fn group_has_its_cuts(flow: FlowGraph, groups: [List<Link>], g: Int) {
   require are_chains(flow, groups), 0 <= g < groups.size
   claim every link: Link {
     every member in groups[g] { is_cut(flow, member, link) == groups[g].has(link) }
-  } by {
-    unfold is_cut(flow, member, link)
   }
 
   claim every link in groups[g] { flow.has_link(link) }
   claim every at in 0..groups[g].size { (groups[g][at] is :closing) == (g == 0 and at == 0) }
-
-  cuts.is_cut_by(flow, :closing, :closing, NodeSet { flags: [] })
 }
 
 pub proof fn group_is_run(flow: FlowGraph, groups: [List<Link>], g: Int) {
   require are_chains(flow, groups), 0 <= g < groups.size, groups[g].size >= 2
   claim is_run(flow, groups[g])
 
-  group_has_its_cuts(flow, groups, g)
   whole_chain_is_run(flow, groups[g])
 }
 
@@ -138,7 +116,6 @@ pub proof fn outermost_is_run(flow: FlowGraph, groups: [List<Link>]) {
   claim is_run(flow, groups[0] + [Link.closing])
   claim every node in 0..flow.node_count { between(flow, :closing, :closing).has(node) }
 
-  group_has_its_cuts(flow, groups, 0)
   encloses_set(flow, :closing, :closing, nodes_where(flow.node_count, _ => true))
   prove every link in groups[0] { encloses(flow, link, :closing) } by {
     if link is :edge(_) { chains.cut_encloses(flow, link, :closing) }

@@ -128,7 +128,6 @@ proof fn merging_keeps_valid(
   prove every point in 0..count { merged.joins_ends_of(point) } by {
     like = if point == kept and whole.is_end(kept, gone) { gone } else { point }
     (a, b) = whole.bypasses[like].ends
-    prove whole.joins_ends_of(like)
     if whole.joins(a, b) { merging_keeps_joins(whole, merged, count, gone, kept, a, b) }
   }
 }
@@ -227,15 +226,6 @@ proof fn none_goes_by(neighbors: [Set<Int>], reduction: Reduction, turn: Int) {
   none_goes_by(neighbors, reduction, turn - 1)
   prove every point in 0..neighbors.size {
     neighbors[point].size == 0 or reduction.bypasses[point].turn >= turn
-  } by {
-    ends = neighbors[point].keys()
-    prove every at in 0..3 {
-      neighbors[point].has(ends[at]) and reduction.is_end(point, ends[at])
-    }
-
-    prove reduction.is_end(point, ends[0]),
-      reduction.is_end(point, ends[1]),
-      reduction.is_end(point, ends[2])
   }
 }
 
@@ -285,9 +275,6 @@ proof fn split_skeleton_reduces(skeleton: Skeleton, neighbors: [Set<Int>]) {
   prove every reduction: Reduction {
     skeleton.is_reduced_by(reduction) == reduces(reduction, neighbors)
   }
-
-  unfold skeleton.is_well_nested()
-  unfold can_reduce(neighbors)
 }
 
 // The points where edges arrive can go first, since they have no more than two others to join.
@@ -300,5 +287,4 @@ proof fn two_nodes_are_well_nested(skeleton: Skeleton) {
   })
 
   prove skeleton.is_reduced_by(Reduction { bypasses })
-  unfold skeleton.is_well_nested()
 }

@@ -19,7 +19,6 @@ pub proof fn region_has_nodes(flow: FlowGraph, layout: Layout, id: Int) {
   claim layout.regions[id].first < layout.regions[id].limit
 
   nesting.range_is_between(flow, layout, id)
-  prove layout.regions[id].covers(layout.positions[flow.head(layout.regions[id].entry)])
 }
 
 // The children are inside their parent, one after another.
@@ -64,15 +63,12 @@ pub proof fn own_nodes_come_first(flow: FlowGraph, layout: Layout, id: Int) {
   claim (region.first < limit) == is_step(flow, region.entry, region.exit)
 
   children_are_in_order(flow, layout, id)
-  nesting.range_is_between(flow, layout, id)
   parts = layout.child_spans(id)
   prove every at in 0..parts.size {
     parts[at] == layout.span(region.children[at]) and every node in 0..flow.node_count {
       parts[at].nodes(flow).has(node)
         == layout.regions[region.children[at]].covers(layout.positions[node])
     }
-  } by {
-    nesting.range_is_between(flow, layout, region.children[at])
   }
 
   prove nesting.shares_out(flow, layout.span(id), parts)
@@ -107,24 +103,14 @@ pub proof fn own_nodes_are_in_no_child(flow: FlowGraph, layout: Layout, id: Int)
       == (audit.nodes_of(layout, id).has(node)
         and every child in region.children { not audit.nodes_of(layout, child).has(node) })
   } by {
-    audit.nodes_are_covered(layout, flow.node_count, id)
     if flow.has_node(node) {
       position = layout.positions[node]
-      prove layout.order[region.first..own_limit(layout, id)].has(node)
-        == (region.first <= position < own_limit(layout, id))
       prove every child in region.children {
         audit.nodes_of(layout, child).has(node) == layout.regions[child].covers(position)
-      } by {
-        audit.nodes_are_covered(layout, flow.node_count, child)
-      }
-
-      prove if own_limit(layout, id) <= position < region.limit {
-        any child in region.children { layout.regions[child].covers(position) }
       }
     }
   }
 
-  children_are_in_order(flow, layout, id)
   own_nodes_come_first(flow, layout, id)
 }
 
@@ -152,7 +138,6 @@ pub proof fn children_make_a_row(flow: FlowGraph, layout: Layout, id: Int) {
   own_nodes_come_first(flow, layout, id)
   parts = layout.child_spans(id)
   unfold misses_no_part(flow, layout.span(id), parts)
-  unfold nesting.is_labeled(flow, layout.span(id), parts, regions[id].kind)
   prove every at in 0..parts.size { parts[at] == layout.span(children[at]) }
   prove every at in 1..children.size {
     any child in children { regions[child].covers(regions[children[at - 1]].limit) }
@@ -173,10 +158,6 @@ pub proof fn picture_has_own_nodes(
 
   own_nodes_come_first(flow, layout, id)
   listed = layout.order[layout.regions[id].first..own_limit(layout, id)]
-  prove every node in listed { layout.span(id).owns(flow, node) and picture.nodes.has(node) }
-  prove every node in picture.nodes {
-    listed[layout.positions[node] - layout.regions[id].first] == node
-  }
 
   rising_lists_agree(picture.nodes, listed)
 }
@@ -192,8 +173,5 @@ proof fn rising_lists_agree(one: [Int], other: [Int]) {
   require every node in one { other.has(node) }, every node in other { one.has(node) }
   claim one == other
 
-  if one.size > 0 and other.size > 0 {
-    prove one[0] == other[0]
-    rising_lists_agree(one[1..], other[1..])
-  }
+  if one.size > 0 and other.size > 0 { rising_lists_agree(one[1..], other[1..]) }
 }

@@ -196,13 +196,6 @@ proof fn walk_begins(
   require was_added(flow, empty, layout, span, none, plan)
   require every node in 0..flow.node_count { span.nodes(flow).has(node) }
   claim is_walking(flow, layout, [plan], 0)
-
-  prove every node in 0..flow.node_count { not empty.is_owned(node) }
-  prove every at in 0..plan.size { spans_of(plan)[at] == span_of(plan[at].links) }
-  prove covers_its_nodes(flow, layout), owns_its_nodes(flow, layout)
-  prove keeps_rest_free(flow, layout, [plan])
-
-  unfold is_walking(flow, layout, [plan], 0)
 }
 
 // The same layout, once a region has listed the next one as its child.
@@ -277,17 +270,11 @@ proof fn walk_goes_down(
   }
 
   prove keeps_rest_free(flow, after, plans + [plan])
-  prove open_regions_nest(flow, after)
-  unfold is_walking(flow, after, plans + [plan], id)
 
   if is_step(flow, span.entry, span.exit) {
     own.ends_are_own(flow, span.entry, span.exit)
-    prove after.order.size > before.order.size
   } else if is_step(flow, before.span(parent).entry, before.span(parent).exit) {
     own.ends_are_own(flow, before.span(parent).entry, before.span(parent).exit)
-    prove before.regions[parent].first < before.order.size
-  } else {
-    unfold misses_no_part(flow, before.span(parent), parts)
   }
 }
 
@@ -298,8 +285,6 @@ proof fn walk_is_ready(flow: FlowGraph, layout: Layout, plans: [List<Chain>], id
   claim every at in layout.regions[id].children.size..plans[id].size {
     is_run(flow, plans[id][at].links) and is_unowned(flow, layout, span_of(plans[id][at].links))
   }
-
-  unfold is_walking(flow, layout, plans, id)
 }
 
 // The same layout, once a region has been given its limit.
@@ -326,7 +311,6 @@ proof fn finished_region_is_placed(flow: FlowGraph, layout: Layout, plans: [List
 
   claim layout.regions[id].first < layout.order.size
 
-  unfold is_walking(flow, layout, plans, id)
   parts = spans_of(plans[id])
   prove every at in 0..parts.size {
     child = layout.regions[id].children[at]
@@ -334,12 +318,6 @@ proof fn finished_region_is_placed(flow: FlowGraph, layout: Layout, plans: [List
   }
 
   prove shares_out(flow, layout.span(id), parts)
-  prove every node in 0..flow.node_count {
-    if layout.span(id).nodes(flow).has(node) { layout.is_owned(node) }
-  }
-
-  unfold encloses(flow, layout.span(id).entry, layout.span(id).exit)
-  prove layout.is_owned(flow.head(layout.span(id).entry))
 }
 
 proof fn walk_goes_up(
@@ -360,7 +338,6 @@ proof fn walk_goes_up(
   }
 
   finished_region_is_placed(flow, before, plans, id)
-  unfold is_walking(flow, before, plans, id)
   prove every other in 0..plans.size {
     after.span(other) == before.span(other)
       and after.is_open(other) == (before.is_open(other) and other != id)
@@ -375,7 +352,6 @@ proof fn walk_goes_up(
     prove has_path_to(after, parent)
     prove keeps_rest_free(flow, after, plans)
     prove open_regions_nest(flow, after)
-    unfold is_walking(flow, after, plans, parent)
   } else {
     prove every node in 0..flow.node_count { after.is_owned(node) }
     prove after.order.size == flow.node_count
@@ -399,6 +375,4 @@ pub proof fn range_is_between(flow: FlowGraph, layout: Layout, id: Int) {
   claim every node in 0..flow.node_count {
     layout.span(id).nodes(flow).has(node) == layout.regions[id].covers(layout.positions[node])
   }
-
-  unfold encloses(flow, layout.regions[id].entry, layout.regions[id].exit)
 }
