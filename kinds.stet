@@ -87,7 +87,7 @@ pub spec fn Skeleton.deserves(self, kind: Kind) -> Bool {
   }
 }
 
-pub fn Skeleton.kind(self) -> Kind {
+internal fn Skeleton.kind(self) -> Kind {
   proved require @is_valid()
   claim never panics
   claim terminates

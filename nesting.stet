@@ -44,7 +44,7 @@ const no_owner = -1
 // The limit of a region whose descendants are still being added.
 const unfinished = 1 << 31
 
-pub fn lay_out(flow: FlowGraph, groups: [List<Link>]) -> Layout {
+internal fn lay_out(flow: FlowGraph, groups: [List<Link>]) -> Layout {
   proved require are_chains(flow, groups)
   claim never panics
   claim terminates
