@@ -150,7 +150,26 @@ fn outer_position(flow: FlowGraph, layout: Layout, link: Link, direction: Direct
 
 fn is_link(flow: FlowGraph, link: Link) -> Bool { link is not :edge(e) or 0 <= e < flow.edges.size }
 
-fn crosses(
+spec fn crosses(
+  flow: FlowGraph,
+  layout: Layout,
+  link: Link,
+  direction: Direction,
+  region: Region,
+) -> Bool {
+  (inner, outer) = if direction is :inward {
+    (flow.head(link), flow.tail(link))
+  } else {
+    (flow.tail(link), flow.head(link))
+  }
+
+  layout.positions.size == flow.node_count
+    and flow.has_link(link)
+    and region.covers(layout.positions[inner])
+    and (link is :closing or not region.covers(layout.positions[outer]))
+}
+
+fn check_crosses(
   flow: FlowGraph,
   layout: Layout,
   link: Link,
@@ -158,6 +177,7 @@ fn crosses(
   region: Region,
 ) -> Bool {
   claim never panics
+  claim result == crosses(flow, layout, link, direction, region)
 
   layout.positions.size == flow.node_count
     and is_link(flow, link)
@@ -177,8 +197,8 @@ fn check_ways(flow: FlowGraph, layout: Layout) -> Bool {
   claim result == has_ways(flow, layout)
 
   layout.regions.all(region => {
-    crosses(flow, layout, region.entry, :inward, region)
-      and crosses(flow, layout, region.exit, :outward, region)
+    check_crosses(flow, layout, region.entry, :inward, region)
+      and check_crosses(flow, layout, region.exit, :outward, region)
   })
 }
 

@@ -42,7 +42,7 @@ GraphError is Shown {
 // Makes a graph of the nodes `0..node_count`. Each edge is a pair, (source, target).
 pub fn FlowGraph.new(node_count: Int, edges: [(Int, Int)], start: Int, end: Int) -> FlowGraph
     fails GraphError {
-  claim never panics
+  claim never panics except [network_has_wrong_size]
   claim terminates
   claim succeeds
     == (node_count <= max_count
@@ -65,16 +65,25 @@ pub fn FlowGraph.new(node_count: Int, edges: [(Int, Int)], start: Int, end: Int)
   }
 
   reversed = edges.map(edge => (edge.1, edge.0))
-  forward = network_of(node_count, edges) else panic("the edges were checked")
-  backward = network_of(node_count, reversed) else panic("the edges were checked")
+  forward = network_of(node_count, edges)
+  backward = network_of(node_count, reversed)
   FlowGraph { node_count, edges, start, end, forward, backward }
 }
 
-fn network_of(node_count: Size, edges: [(Int, Int)]) -> Network? {
-  claim if result is some(network) { network.graph.targets.size == edges.size }
+// The library doesn't claim that a network lists each edge only once. That follows from its size,
+// so the size is checked here.
+fn network_of(node_count: Size, edges: [(Int, Int)]) -> Network {
+  proved require node_count <= max_count, edges.size <= max_count
+  proved require every edge in edges { 0 <= edge.0 < node_count and 0 <= edge.1 < node_count }
+  claim never panics except [network_has_wrong_size]
+  claim result.graph.node_count == node_count, indexes(result, edges)
 
-  Network.from_edges(node_count, edges)
+  network = Network.from_edges(node_count, edges) else panic("the edges were checked")
+  if network.graph.targets.size != edges.size { network_has_wrong_size() }
+  network
 }
+
+fn network_has_wrong_size() -> never { panic("the network doesn't have one place for each edge") }
 
 // One of the graph's edges, or the closing link that joins the end back to the start. That link is
 // the way in to whatever holds the start, and the way out of whatever holds the end.

@@ -112,7 +112,14 @@ pub proof fn no_region_is_missed(tree: Tree, selection: [Int]) {
 
   shape.own_nodes_come_first(tree.graph, tree.layout(), id)
   shape.children_are_in_order(tree.graph, tree.layout(), id)
-  prove lifting.is_smallest_for(tree.graph, tree.layout(), id, selection)
+  last_holder_is_smallest(tree, id, selection)
+
+  // The lemmas speak of a layout, which has the same nodes for each region.
+  prove every other in 0..tree.regions.size {
+    includes(selection, tree.nodes(other))
+      == lifting.set_has_region(tree.layout(), other, selection)
+  }
+
   prove every child in children {
     tree.touches(child, selection) == lifting.is_touched(tree.layout(), child, selection)
   }

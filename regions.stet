@@ -122,6 +122,9 @@ pub fn analyze(take graph: FlowGraph) -> Tree fails Strays {
 pub fn Tree.nodes(self, id: Int) -> [Int] {
   require 0 <= id < @regions.size
   claim never panics
+  claim every later in 0..result.size {
+    every earlier in 0..later { result[earlier] != result[later] }
+  }
 
   @order[@regions[id].first..@regions[id].limit]
 }
@@ -291,7 +294,7 @@ pub fn Tree.widen(self, selection: [Int]) -> [Int] fails SelectionError {
   }
 
   id = @enclosing(selection)
-  prove lifting.is_smallest_for(@graph, @layout(), id, selection)
+  proof last_holder_is_smallest(self, id, selection)
   proof shape.own_nodes_come_first(@graph, @layout(), id)
   (first, limit) = if @own_nodes(id).is_empty() {
     @part_of_row(id, selection)
@@ -301,6 +304,16 @@ pub fn Tree.widen(self, selection: [Int]) -> [Int] fails SelectionError {
 
   proof lifting.span_is_fewest(@graph, @layout(), id, selection, first, limit)
   @order[first..limit]
+}
+
+proof fn last_holder_is_smallest(tree: Tree, id: Int, selection: [Int]) {
+  require tree.is_selection(selection), tree.holds_all(id, selection)
+  require every later in id + 1..tree.regions.size { not tree.holds_all(later, selection) }
+  claim lifting.is_smallest_for(tree.graph, tree.layout(), id, selection)
+
+  // Each child comes after its parent.
+  shape.children_are_in_order(tree.graph, tree.layout(), id)
+  prove every child in tree.regions[id].children { not tree.holds_all(child, selection) }
 }
 
 pub spec fn includes(outer: [Int], inner: [Int]) -> Bool {

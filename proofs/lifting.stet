@@ -366,7 +366,7 @@ proof fn range_is_liftable(
   only_ways_are_bounds(flow, nodes, entry, exit)
 }
 
-spec fn set_has_region(layout: Layout, id: Int, nodes: [Int]) -> Bool {
+pub spec fn set_has_region(layout: Layout, id: Int, nodes: [Int]) -> Bool {
   every node in audit.nodes_of(layout, id) { nodes.has(node) }
 }
 
