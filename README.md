@@ -66,19 +66,49 @@ about a selection only looks at its nodes, their edges and the regions above the
 
 ## How sure it is
 
-**Proved,** for every graph:
+**Proved,** for every graph. The claims are in regions.stet, flow.stet and laws.stet, and the lemmas
+behind them are in proofs/.
 - A node is reported as unreachable exactly when no route leads to it from the start, and as a dead
   end exactly when none leads from it to the end. `analyze` and `cycle_groups` fail exactly when there
   is such a node.
+- `cycle_groups` lists each link once, and two links share a group exactly when every cycle has both
+  or neither. A cycle repeats no node, and may take the closing link.
+- Each region's entry and exit are its only ways in and out, and any two regions are nested or
+  disjoint.
+- No region is missed. Any set of nodes with one way in and one way out is a region, or is some of a
+  sequence's children that follow one another.
+- The root has every node. A region's `children` are just the regions that have it as their `parent`.
+  They're inside it and share no node, and `own_nodes` is the rest of it, in rising order.
+- A region with no nodes of its own is a sequence of two or more children, and each one's exit is the
+  next one's entry.
+- Any other region has the label that fits its own nodes, with each child taken as an edge. It's a
+  sequence if that leaves no edges, and a tangle if it isn't series-parallel (as kinds.stet defines
+  that). Otherwise it's a choice if its nodes can be ordered so that every edge goes forward, and a
+  loop if they can't.
+- No cycle of edges inside a sequence or a choice passes through one of its own nodes.
 - `can_lift` says yes exactly when one link enters the selection and one leaves it, and `boundary`
   lists just the links that cross, once each.
 - The region from `enclosing` holds the whole selection, and is inside every other region that does.
+- What `widen` returns includes the selection, can be lifted and has no node twice. Any other set
+  that includes the selection and can be lifted has all of its nodes.
+- `strays`, `cycle_groups`, `analyze`, `enclosing`, `can_lift`, `boundary` and `widen` always end, and
+  never panic. The last four fail exactly when the selection is empty or names an unknown node.
+  `nodes`, `own_nodes` and `holds` never panic when they're given a region and a node that exist.
 
-**Checked on every call** of `analyze`: each region's entry and exit are its only ways in and out, and
-any two regions are nested or disjoint. It's proved that a tree that passes the check keeps both
-rules. It isn't proved that the search always passes it, and `analyze` would panic if it didn't.
+The proofs take the claims of std and of the `graph` library as given, since those are proved
+separately, and suppose that memory and time don't run out. `stet add` still counts this package's
+guards, loops and `panic` calls, because it doesn't read the claims that rule them out.
 
-**Only tested,** against slow models on thousands of small graphs: that the groups of links are right,
-that no region is missed, the labels, `children`, `own_nodes`, `widen` and the order of each list.
-Nothing is proved about time or the absence of panics. test/large.stet runs very deep, wide and
-tangled graphs through the built package.
+**Checked on every call** of `FlowGraph.new`: that the `graph` library stored as many edges as it was
+given, which it doesn't claim. It's proved that `new` can panic in no other way. `analyze` also audits
+each tree's ways in and out and its nesting, though it's proved that every tree passes.
+
+**Only tested,** against slow models on thousands of graphs:
+- That series-parallel means what the table of labels says, which is that nested branches and loops
+  with one way in and out can draw it. The model is compared on graphs of up to 30 nodes.
+- That the tree has no extra regions, such as one for part of a sequence, on graphs of up to 9 nodes.
+- The order of the links in a group or a boundary, of the strays, of `regions`, of `nodes`, and of
+  the children of anything but a sequence.
+
+Which error a bad graph or selection gets is tested by examples. Nothing is proved about time or
+memory. test/large.stet runs very deep, wide and tangled graphs through the built package.
