@@ -14,6 +14,7 @@ import ./flow { FlowGraph, Link, NodeSet, no_way_in, nodes_where }
 import ./proofs/chains { are_chains, encloses, is_chain }
 import ./proofs/cuts
 
+// If this were `pub`, each program that imports the package would have to prove its callers again.
 internal fn groups(flow: FlowGraph) -> List<List<Link>> {
   proved require flow.is_all_on_routes()
   claim never panics

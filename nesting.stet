@@ -270,7 +270,6 @@ fn Layout.sort_order_from(edit self, first: Size) {
   }
 
   @order[first..].sort()
-  prove every at in first..@order.size { @is_owned(@order[at]) and @positions[@order[at]] >= first }
 
   prove every node in 0..@owners.size {
     if @is_owned(node) and @positions[node] >= first {

@@ -70,7 +70,6 @@ pub fn cycle_groups(graph: FlowGraph) -> List<List<Link>> fails Strays {
     prove every later in 1..group.size {
       every earlier in 0..later { group[earlier] != group[later] }
     } by {
-      prove group[1..][later - 1] is not :closing
       unfold chains.encloses(graph, group[earlier], group[later])
     }
   }
@@ -313,7 +312,6 @@ proof fn last_holder_is_smallest(tree: Tree, id: Int, selection: [Int]) {
 
   // Each child comes after its parent.
   shape.children_are_in_order(tree.graph, tree.layout(), id)
-  prove every child in tree.regions[id].children { not tree.holds_all(child, selection) }
 }
 
 pub spec fn includes(outer: [Int], inner: [Int]) -> Bool {

@@ -49,11 +49,6 @@ pub proof fn ways_are_the_only_ones(flow: FlowGraph, layout: Layout, id: Int) {
     flow.enters(link, nodes_of(layout, id))
       == crosses(flow, layout, link, :inward, layout.regions[id])
   }
-
-  prove every link: Link {
-    flow.leaves(link, nodes_of(layout, id))
-      == crosses(flow, layout, link, :outward, layout.regions[id])
-  }
 }
 
 // The search's layouts all pass, since each region's range has just the nodes between its links.

@@ -439,7 +439,6 @@ pub proof fn enclosed_nodes_are_listed(flow: FlowGraph, entry: Link, exit: Link)
   }
 
   nodes = range_list(0, flow.node_count).filter(node => between(flow, entry, exit).has(node))
-  unfold encloses(flow, entry, exit)
   prove every node in 0..flow.node_count {
     set_of(flow, nodes).has(node) == between(flow, entry, exit).has(node)
   }

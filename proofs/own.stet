@@ -80,8 +80,6 @@ pub proof fn edge_starts_group(
   require is_own(flow, entry, exit, flow.tail(link))
   claim (link != exit) == any g in 0..groups.size { first_of(groups, g) == link }
 
-  unfold encloses(flow, entry, exit)
-  unfold is_own(flow, entry, exit, flow.tail(link))
   chains.enclosing_links_are_a_cut(flow, entry, exit)
   prove every g in 0..groups.size {
     if groups[g].has(link) { (groups[g][0] == link) == (link != exit) }
@@ -227,7 +225,6 @@ pub proof fn search_finds_own_nodes(
   claim every node in 0..flow.node_count { found.has(node) == is_own(flow, entry, exit, node) }
   claim is_shared_out(flow, groups, entry, exit)
 
-  unfold is_step(flow, entry, exit)
   missed = nodes_where(flow.node_count, node => {
     between(flow, entry, exit).has(node)
       and not found.has(node)
@@ -248,13 +245,6 @@ pub proof fn search_finds_own_nodes(
   }
 
   no_way_in(flow, missed)
-  prove every g in 0..groups.size {
-    if is_inner(flow, groups, entry, exit, g) {
-      every node in 0..flow.node_count {
-        not (is_in_group(flow, groups, g, node) and is_own(flow, entry, exit, node))
-      }
-    }
-  }
 }
 
 // Whether each node of a step is its own, or is in an inner group.
@@ -292,17 +282,14 @@ pub proof fn inner_group_holds(
       )
   }
 
-  unfold is_own(flow, entry, exit, flow.head(a))
   prove every g in 1..groups.size {
     if is_in_group(flow, groups, g, flow.head(a)) {
       is_subset(flow, between(flow, a, b), between(flow, first_of(groups, g), last_of(groups, g)))
     }
   } by {
-    steps.group_has_its_cuts(flow, groups, g)
     if groups[g].has(a) {
       group_holds_its_parts(flow, groups, g, a, b)
     } else {
-      unfold encloses(flow, first_of(groups, g), last_of(groups, g))
       steps.nest(flow, first_of(groups, g), last_of(groups, g), a, b)
     }
   }

@@ -76,10 +76,6 @@ pub proof fn own_nodes_come_first(flow: FlowGraph, layout: Layout, id: Int) {
     audit.earlier_regions_nest(layout.regions, flow.node_count, region.children[0])
   }
 
-  prove every node in 0..flow.node_count {
-    layout.span(id).owns(flow, node) == (region.first <= layout.positions[node] < limit)
-  }
-
   prove every position in limit..region.limit {
     layout.span(id).nodes(flow).has(layout.order[position])
       and not layout.span(id).owns(flow, layout.order[position])
@@ -87,7 +83,7 @@ pub proof fn own_nodes_come_first(flow: FlowGraph, layout: Layout, id: Int) {
 
   prove every position in region.first..limit { layout.span(id).owns(flow, layout.order[position]) }
   if is_step(flow, region.entry, region.exit) {
-    own.ends_are_own(flow, region.entry, region.exit)
+    own.ends_are_own(flow, region.entry, region.exit)  // So a step has at least one.
   } else if region.first < limit {
     prove layout.span(id).owns(flow, layout.order[region.first])
   }

@@ -355,9 +355,6 @@ proof fn walk_goes_up(
   } else {
     prove every node in 0..flow.node_count { after.is_owned(node) }
     prove after.order.size == flow.node_count
-    prove every node in 0..flow.node_count {
-      0 <= after.owners[node] < plans.size and after.span(after.owners[node]).owns(flow, node)
-    }
 
     prove audit.is_well_formed(after, flow.node_count)
     prove every other in 0..plans.size { after.child_spans(other) == spans_of(plans[other]) }
