@@ -312,6 +312,9 @@ proof fn last_holder_is_smallest(tree: Tree, id: Int, selection: [Int]) {
 
   // Each child comes after its parent.
   shape.children_are_in_order(tree.graph, tree.layout(), id)
+
+  // So none has the whole selection. An importer that relies on `widen` needs this step.
+  prove every child in tree.regions[id].children { not tree.holds_all(child, selection) }
 }
 
 pub spec fn includes(outer: [Int], inner: [Int]) -> Bool {
