@@ -1,8 +1,36 @@
-// A user's program, whose proofs rely on the package's. test/importer.sh proves it from outside.
+// A user's program, whose proofs rely on each of the package's calls and laws. test/importer.sh
+// proves it from outside.
 
 must only panic explicitly
 
-import regions { FlowGraph, Kind, Tree }
+import regions { FlowGraph, Kind, Link, Tree, includes }
+
+fn pair() -> FlowGraph {
+  claim succeeds and result.node_count == 2
+
+  FlowGraph.new(2, [(0, 1)], 0, 1)
+}
+
+fn is_finished(graph: FlowGraph) -> Bool {
+  claim never panics
+  claim terminates
+  claim result == graph.is_all_on_routes()
+
+  graph.strays().is_empty()
+}
+
+fn first_group(graph: FlowGraph) -> List<Link>? {
+  claim never panics
+  claim terminates
+  claim if succeeds and result is some(group) {
+    every a in group {
+      every b in group { graph.are_on_same_cycles(a, b) }
+    }
+  }
+
+  groups = regions.cycle_groups(graph)
+  groups.first()
+}
 
 fn tree_of(graph: FlowGraph) -> Tree {
   claim never panics
@@ -17,7 +45,118 @@ fn kind_around(tree: Tree, selection: [Int]) -> Kind {
   tree.regions[tree.enclosing(selection)].kind
 }
 
+// And that there's a root.
+fn kind_of_whole(tree: Tree) -> Kind { tree.regions[0].kind }
+
+fn nodes_around(tree: Tree, selection: [Int]) -> List<Int> {
+  claim never panics
+  claim terminates
+  claim if succeeds { includes(result, selection) }
+
+  tree.nodes(tree.enclosing(selection))
+}
+
+fn outermost_nodes(tree: Tree) -> List<Int> {
+  claim never panics
+  claim result.is_sorted()
+
+  tree.own_nodes(0)
+}
+
+fn can_collapse(tree: Tree, selection: [Int]) -> Bool {
+  claim never panics
+  claim terminates
+  claim if succeeds { result == tree.graph.is_liftable(selection) }
+
+  tree.can_lift(selection)
+}
+
+fn ways_in(tree: Tree, selection: [Int]) -> List<Link> {
+  claim never panics
+  claim terminates
+  claim if succeeds {
+    every link in result { tree.graph.enters(link, selection) }
+  }
+
+  tree.boundary(selection).ways_in
+}
+
+fn nodes_to_collapse(tree: Tree, selection: [Int]) -> List<Int> {
+  claim never panics
+  claim terminates
+  claim if succeeds {
+    tree.graph.is_liftable(result) and includes(result, selection)
+  }
+
+  tree.widen(selection)
+}
+
+pub proof fn a_region_can_be_lifted(tree: Tree, id: Int) {
+  require 0 <= id < tree.regions.size
+  claim tree.graph.is_liftable(tree.nodes(id))
+
+  regions.a_region_has_one_way_in_and_one_out(tree, id)
+}
+
+pub proof fn regions_that_share_a_node_nest(tree: Tree, earlier: Int, later: Int, node: Int) {
+  require 0 <= earlier < later < tree.regions.size
+  require tree.nodes(earlier).has(node), tree.nodes(later).has(node)
+  claim includes(tree.nodes(earlier), tree.nodes(later))
+
+  regions.regions_are_nested_or_disjoint(tree, earlier, later)
+}
+
+pub proof fn only_the_root_has_no_parent(tree: Tree, id: Int) {
+  require 0 < id < tree.regions.size
+  claim tree.regions[id].parent is not none
+
+  regions.parents_and_children_agree(tree, id)
+}
+
+pub proof fn a_row_is_a_sequence(tree: Tree, id: Int) {
+  require 0 <= id < tree.regions.size, tree.own_nodes(id).is_empty()
+  claim tree.regions[id].kind is :sequence
+
+  regions.a_row_runs_in_order(tree, id)
+}
+
+pub proof fn a_region_starts_at_its_own_node(tree: Tree, id: Int) {
+  require 0 <= id < tree.regions.size, not tree.own_nodes(id).is_empty()
+  claim tree.own_nodes(id).has(tree.graph.head(tree.regions[id].entry))
+
+  regions.a_label_fits_its_region(tree, id)
+}
+
+pub proof fn only_ways_share_their_cycles(graph: FlowGraph, a: Link, b: Link, nodes: List<Int>) {
+  require graph.is_all_on_routes(), a != b
+  require graph.is_only_way_in(a, nodes), graph.is_only_way_out(b, nodes)
+  claim graph.are_on_same_cycles(a, b)
+
+  regions.same_cycles_enclose_nodes(graph, a, b)
+}
+
+pub proof fn only_a_row_can_be_lifted_in_part(tree: Tree, selection: [Int]) {
+  require selection.size <= Size.max_items()  // The law passes it to `enclosing`, which is code.
+  require tree.is_selection(selection), tree.graph.is_liftable(selection)
+
+  id = tree.enclosing(selection)
+  claim tree.own_nodes(id).is_empty() or includes(selection, tree.nodes(id))
+
+  regions.no_region_is_missed(tree, selection)
+}
+
+pub proof fn a_choice_has_no_self_loop(tree: Tree, id: Int, link: Link) {
+  require 0 <= id < tree.regions.size, tree.regions[id].kind is :choice
+  require link is :edge(_), tree.graph.is_cycle([link]), tree.nodes(id).has(tree.graph.tail(link))
+  claim not tree.own_nodes(id).has(tree.graph.tail(link))
+
+  regions.a_sequence_or_choice_never_repeats(tree, id, [link])
+}
+
 fn main() {
-  tree = tree_of(FlowGraph.new(2, [(0, 1)], 0, 1))
-  _ = kind_around(tree, [0])
+  graph = pair()
+  tree = tree_of(graph)
+  _ = (is_finished(graph), first_group(graph), kind_of_whole(tree), outermost_nodes(tree))
+  _ = (kind_around(tree, [0]), nodes_around(tree, [0]), can_collapse(tree, [0]))
+  _ = (ways_in(tree, [0]), nodes_to_collapse(tree, [0]))
 }
