@@ -138,12 +138,13 @@ fn way(region: Region, direction: Direction) -> Link {
   if direction is :inward { region.entry } else { region.exit }
 }
 
-// The end of a link that's inside any region that it crosses in this direction.
-fn inner_node(flow: FlowGraph, link: Link, direction: Direction) -> Int {
+// The end of a link that's inside any region that it crosses in this direction. This and
+// `outer_position` are inline so that an importer can prove that `analyze` never panics.
+inline fn inner_node(flow: FlowGraph, link: Link, direction: Direction) -> Int {
   if direction is :inward { flow.target(link) } else { flow.source(link) }
 }
 
-fn outer_position(flow: FlowGraph, layout: Layout, link: Link, direction: Direction) -> Int {
+inline fn outer_position(flow: FlowGraph, layout: Layout, link: Link, direction: Direction) -> Int {
   if link is :closing { return outside }
   layout.positions[if direction is :inward { flow.source(link) } else { flow.target(link) }]
 }

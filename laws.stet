@@ -94,6 +94,7 @@ spec fn Tree.touches(self, id: Int, selection: [Int]) -> Bool {
 // follow one another.
 pub proof fn no_region_is_missed(tree: Tree, selection: [Int]) {
   require tree.is_selection(selection), tree.graph.is_liftable(selection)
+  require selection.size <= Size.max_items()  // As is any list that code can pass to `enclosing`.
 
   id = tree.enclosing(selection)
   children = tree.regions[tree.enclosing(selection)].children

@@ -85,7 +85,7 @@ pub type Tree {
   order: List<Int>,
   positions: List<Int>,
   owners: List<Int>,
-}
+} where regions.size > 0
   claim audit.is_sound(@graph, nesting.Layout {
     regions: @regions,
     order: @order,
@@ -177,10 +177,11 @@ pub fn Tree.enclosing(self, selection: [Int]) -> Int fails SelectionError {
   claim never panics
   claim terminates
   claim succeeds == @is_selection(selection)
-  claim if succeeds {
-    0 <= result < @regions.size and @holds_all(result, selection)
-  }
 
+  // This stands alone, since an importer's guards can only use a short claim.
+  claim if succeeds { 0 <= result < @regions.size }
+
+  claim if succeeds { @holds_all(result, selection) }
   claim if succeeds {
     every other in 0..@regions.size {
       if @holds_all(other, selection) { @holds_all(other, @nodes(result)) }

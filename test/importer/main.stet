@@ -136,7 +136,7 @@ pub proof fn only_ways_share_their_cycles(graph: FlowGraph, a: Link, b: Link, no
 }
 
 pub proof fn only_a_row_can_be_lifted_in_part(tree: Tree, selection: [Int]) {
-  require selection.size <= Size.max_items()  // The law passes it to `enclosing`, which is code.
+  require selection.size <= Size.max_items()
   require tree.is_selection(selection), tree.graph.is_liftable(selection)
 
   id = tree.enclosing(selection)
