@@ -77,6 +77,8 @@ behind them are in proofs/.
   disjoint.
 - No region is missed. Any set of nodes with one way in and one way out is a region, or is some of a
   sequence's children that follow one another.
+- No region is extra. None is empty, no two have the same nodes, and none is just a part of a
+  sequence: a set with one way in and one way out is inside a region, or has all of it or none.
 - The root has every node. A region's `children` are just the regions that have it as their `parent`.
   They're inside it and share no node, and `own_nodes` is the rest of it, in rising order.
 - A region with no nodes of its own is a sequence of two or more children, and each one's exit is the
@@ -106,7 +108,6 @@ each tree's ways in and out and its nesting, though it's proved that every tree 
 **Only tested,** against slow models on thousands of graphs:
 - That series-parallel means what the table of labels says, which is that nested branches and loops
   with one way in and out can draw it. The model is compared on graphs of up to 30 nodes.
-- That the tree has no extra regions, such as one for part of a sequence, on graphs of up to 9 nodes.
 - The order of the links in a group or a boundary, of the strays, of `regions`, of `nodes`, and of
   the children of anything but a sequence.
 

@@ -128,6 +128,38 @@ pub proof fn no_region_is_missed(tree: Tree, selection: [Int]) {
   lifting.liftable_is_in_tree(tree.graph, tree.layout(), id, selection)
 }
 
+// No region is only a part of a sequence, since another part would cut across it.
+pub proof fn nothing_liftable_cuts_a_region(tree: Tree, id: Int, selection: [Int]) {
+  require 0 <= id < tree.regions.size
+  require tree.is_selection(selection), tree.graph.is_liftable(selection)
+  claim includes(tree.nodes(id), selection)
+    or includes(selection, tree.nodes(id))
+    or not tree.touches(id, selection)
+
+  lifting.liftable_cuts_no_region(tree.graph, tree.layout(), id, selection)
+  nesting.range_is_between(tree.graph, tree.layout(), id)
+  audit.nodes_are_covered(tree.layout(), tree.graph.node_count, id)
+
+  // The lemma speaks of sets, which have the same nodes as the lists.
+  whole = tree.layout().span(id).nodes(tree.graph)
+  set = lifting.set_of(tree.graph, selection)
+  prove every node: Int { tree.nodes(id).has(node) == whole.has(node) }
+  prove if steps.is_subset(tree.graph, set, whole) { includes(tree.nodes(id), selection) }
+  prove if steps.is_subset(tree.graph, whole, set) { includes(selection, tree.nodes(id)) }
+  prove if steps.are_apart(tree.graph, whole, set) { not tree.touches(id, selection) }
+}
+
+pub proof fn no_region_is_listed_twice(tree: Tree, earlier: Int, later: Int) {
+  require 0 <= earlier < later < tree.regions.size
+  claim not includes(tree.nodes(later), tree.nodes(earlier))
+
+  shape.later_region_lacks_an_end(tree.graph, tree.layout(), earlier, later)
+  shape.region_has_nodes(tree.graph, tree.layout(), earlier)
+  audit.nodes_are_covered(tree.layout(), tree.graph.node_count, later)
+  prove tree.nodes(earlier).has(tree.order[tree.regions[earlier].first])
+  prove tree.nodes(earlier).has(tree.order[tree.regions[earlier].limit - 1])
+}
+
 // Whether a skeleton has a region's own nodes, numbered in order, with just the edges between them
 // and an edge in place of each child.
 spec fn Tree.has_skeleton(self, id: Int, skeleton: kinds.Skeleton) -> Bool {

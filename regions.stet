@@ -121,10 +121,12 @@ pub fn analyze(take graph: FlowGraph) -> Tree fails Strays {
 pub fn Tree.nodes(self, id: Int) -> [Int] {
   require 0 <= id < @regions.size
   claim never panics
+  claim result.size > 0, every node in result { @graph.has_node(node) }
   claim every later in 0..result.size {
     every earlier in 0..later { result[earlier] != result[later] }
   }
 
+  proof shape.region_has_nodes(@graph, @layout(), id)
   @order[@regions[id].first..@regions[id].limit]
 }
 

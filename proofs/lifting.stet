@@ -2,7 +2,7 @@
 
 import ../audit
 import ../flow { FlowGraph, Link, NodeSet, no_way_in, nodes_where }
-import ../nesting { Layout, is_complete, misses_no_part }
+import ../nesting { Layout, Span, is_complete, misses_no_part, shares_out }
 import ./chains { between, bounds, encloses }
 import ./cuts { is_cut }
 import ./steps { are_apart, is_inside, is_step, is_subset }
@@ -38,6 +38,78 @@ proof fn nothing_cuts_a_step(flow: FlowGraph, entry: Link, exit: Link, a: Link, 
     no_way_in(flow, nodes_where(flow.node_count, node => {
       step.has(node) and set.has(node) != set.has(flow.head(entry))
     }))
+  }
+}
+
+// The same holds for a step's parts, since what's enclosed inside a step is in just one of them.
+proof fn nothing_cuts_a_part(
+  flow: FlowGraph,
+  step: Span,
+  parts: [Span],
+  part: Span,
+  a: Link,
+  b: Link,
+) {
+  require flow.is_all_on_routes(), is_step(flow, step.entry, step.exit), encloses(flow, a, b)
+  require shares_out(flow, step, parts), misses_no_part(flow, step, parts), parts.has(part)
+
+  whole = part.nodes(flow)
+  set = between(flow, a, b)
+  claim is_subset(flow, set, whole) or is_subset(flow, whole, set) or are_apart(flow, whole, set)
+
+  if is_inside(flow, a, step.nodes(flow)) {
+    unfold misses_no_part(flow, step, parts)
+    prove any other in parts { is_subset(flow, set, other.nodes(flow)) }
+    prove every other in parts { other == part or are_apart(flow, whole, other.nodes(flow)) }
+  } else {
+    nothing_cuts_a_step(flow, step.entry, step.exit, a, b)
+  }
+}
+
+// What two links enclose is inside a region, or else has all of the region or none.
+proof fn nothing_cuts_a_region(flow: FlowGraph, layout: Layout, id: Int, a: Link, b: Link) {
+  require is_complete(flow, layout), 0 <= id < layout.regions.size, encloses(flow, a, b)
+
+  whole = layout.span(id).nodes(flow)
+  set = between(flow, a, b)
+  claim is_subset(flow, set, whole) or is_subset(flow, whole, set) or are_apart(flow, whole, set)
+
+  region = layout.regions[id]
+  parent = region.parent else return
+  outer = layout.regions[parent]
+  if is_step(flow, outer.entry, outer.exit) {
+    nothing_cuts_a_part(
+      flow,
+      layout.span(parent),
+      layout.child_spans(parent),
+      layout.span(id),
+      a,
+      b,
+    )
+  } else {
+    // A row's children are steps.
+    tree.children_make_a_row(flow, layout, parent)
+    nothing_cuts_a_step(flow, region.entry, region.exit, a, b)
+  }
+}
+
+pub proof fn liftable_cuts_no_region(flow: FlowGraph, layout: Layout, id: Int, nodes: [Int]) {
+  require is_complete(flow, layout), 0 <= id < layout.regions.size, flow.is_liftable(nodes)
+
+  whole = layout.span(id).nodes(flow)
+  set = set_of(flow, nodes)
+  claim is_subset(flow, set, whole) or is_subset(flow, whole, set) or are_apart(flow, whole, set)
+
+  prove every a: Link {
+    every b: Link {
+      if flow.is_only_way_in(a, nodes) and flow.is_only_way_out(b, nodes) {
+        is_subset(flow, set, whole) or is_subset(flow, whole, set) or are_apart(flow, whole, set)
+      }
+    }
+  } by {
+    only_ways_are_bounds(flow, nodes, a, b)
+    chains.encloses_set(flow, a, b, set)
+    nothing_cuts_a_region(flow, layout, id, a, b)
   }
 }
 

@@ -140,6 +140,26 @@ pub proof fn children_make_a_row(flow: FlowGraph, layout: Layout, id: Int) {
   }
 }
 
+// A region is smaller than its parent, so it can't have both ends of an earlier one.
+pub proof fn later_region_lacks_an_end(flow: FlowGraph, layout: Layout, earlier: Int, later: Int) {
+  require is_complete(flow, layout), 0 <= earlier < later < layout.regions.size
+
+  regions = layout.regions
+  claim regions[earlier].first < regions[later].first
+    or regions[later].limit < regions[earlier].limit
+
+  parent = regions[later].parent else return
+  region_has_nodes(flow, layout, earlier)
+  audit.earlier_regions_nest(regions, flow.node_count, parent)
+  children_are_in_order(flow, layout, parent)
+  own_nodes_come_first(flow, layout, parent)
+  if not is_step(flow, regions[parent].entry, regions[parent].exit) {
+    children_make_a_row(flow, layout, parent)
+  }
+
+  prove regions[parent].first < regions[later].first or regions[later].limit < regions[parent].limit
+}
+
 // A picture numbers a region's own nodes in the order that the layout has them.
 pub proof fn picture_has_own_nodes(
   flow: FlowGraph,

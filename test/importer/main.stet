@@ -145,6 +145,23 @@ pub proof fn only_a_row_can_be_lifted_in_part(tree: Tree, selection: [Int]) {
   regions.no_region_is_missed(tree, selection)
 }
 
+pub proof fn lifting_takes_a_region_whole(tree: Tree, id: Int, selection: [Int], node: Int) {
+  require 0 <= id < tree.regions.size,
+    tree.is_selection(selection),
+    tree.graph.is_liftable(selection)
+  require selection.has(node), tree.nodes(id).has(node), not includes(tree.nodes(id), selection)
+  claim includes(selection, tree.nodes(id))
+
+  regions.nothing_liftable_cuts_a_region(tree, id, selection)
+}
+
+pub proof fn only_the_root_has_everything(tree: Tree, id: Int) {
+  require 0 < id < tree.regions.size
+  claim not includes(tree.nodes(id), tree.nodes(0))
+
+  regions.no_region_is_listed_twice(tree, 0, id)
+}
+
 pub proof fn a_choice_has_no_self_loop(tree: Tree, id: Int, link: Link) {
   require 0 <= id < tree.regions.size, tree.regions[id].kind is :choice
   require link is :edge(_), tree.graph.is_cycle([link]), tree.nodes(id).has(tree.graph.tail(link))
