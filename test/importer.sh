@@ -10,5 +10,5 @@ trap 'rm -rf "$scratch"' EXIT
 stet new "$scratch/importer" tool empty
 cd "$scratch/importer"
 stet add "$package" flow/regions
-sed 's|^import regions|import flow/regions|' "$package/test/importer/main.stet" >src/main.stet
+sed 's|^import regions|import flow/regions|' "$package/importer/main.stet" >src/main.stet
 stet prove
