@@ -96,6 +96,7 @@ behind them are in proofs/.
 - `strays`, `cycle_groups`, `analyze`, `enclosing`, `can_lift`, `boundary` and `widen` always end, and
   never panic. The last four fail exactly when the selection is empty or names an unknown node.
   `nodes`, `own_nodes` and `holds` never panic when they're given a region and a node that exist.
+- A `GraphError` or a `SelectionError` names something that really is wrong with what you gave.
 
 The proofs take the claims of std and of the `graph` library as given, since those are proved
 separately, and suppose that memory and time don't run out. `stet add` still counts this package's
@@ -111,5 +112,6 @@ each tree's ways in and out and its nesting, though it's proved that every tree 
 - The order of the links in a group or a boundary, of the strays, of `regions`, of `nodes`, and of
   the children of anything but a sequence.
 
-Which error a bad graph or selection gets is tested by examples. Nothing is proved about time or
-memory. test/large.stet runs very deep, wide and tangled graphs through the built package.
+Nothing is proved about time or memory. test/large.stet runs very deep, wide and tangled graphs
+through the built package, and test/importer.sh proves a program that adds it and relies on its
+claims.

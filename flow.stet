@@ -57,6 +57,14 @@ pub fn FlowGraph.new(node_count: Int, edges: [(Int, Int)], start: Int, end: Int)
       and result.end == end
   }
 
+  // An error never blames something that's right.
+  claim if fails :too_large { node_count >= 1 << 30 or edges.size >= 1 << 30 }
+  claim if fails :unknown_start(node) { node == start and not 0 <= node < node_count }
+  claim if fails :unknown_end(node) { node == end and not 0 <= node < node_count }
+  claim if fails :bad_edge(e) {
+    0 <= e < edges.size and not (0 <= edges[e].0 < node_count and 0 <= edges[e].1 < node_count)
+  }
+
   if node_count > max_count or edges.size > max_count { fail :too_large }
   if not 0 <= start < node_count { fail :unknown_start(start) }
   if not 0 <= end < node_count { fail :unknown_end(end) }

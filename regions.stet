@@ -167,6 +167,14 @@ pub spec fn Tree.is_selection(self, nodes: [Int]) -> Bool {
   nodes.size > 0 and every node in nodes { 0 <= node < @graph.node_count }
 }
 
+// Whether an error names something that's really wrong with a selection.
+pub spec fn Tree.is_fault_of(self, error: SelectionError, selection: [Int]) -> Bool {
+  match error {
+    :empty => selection.size == 0
+    :unknown_node(node) => selection.has(node) and not @graph.has_node(node)
+  }
+}
+
 fn Tree.check_selection(self, selection: [Int]) fails SelectionError {
   if selection.is_empty() { fail :empty }
   for node in selection {
@@ -179,6 +187,7 @@ pub fn Tree.enclosing(self, selection: [Int]) -> Int fails SelectionError {
   claim never panics
   claim terminates
   claim succeeds == @is_selection(selection)
+  claim if fails SelectionError(error) { @is_fault_of(error, selection) }
 
   // This stands alone, since an importer's guards can only use a short claim.
   claim if succeeds { 0 <= result < @regions.size }
@@ -235,6 +244,7 @@ pub fn Tree.can_lift(self, selection: [Int]) -> Bool fails SelectionError {
   claim never panics
   claim terminates
   claim succeeds == @is_selection(selection)
+  claim if fails SelectionError(error) { @is_fault_of(error, selection) }
   claim if succeeds { result == @graph.is_liftable(selection) }
 
   boundary = @boundary(selection)
@@ -258,6 +268,7 @@ pub fn Tree.boundary(self, selection: [Int]) -> Boundary fails SelectionError {
   claim never panics
   claim terminates
   claim succeeds == @is_selection(selection)
+  claim if fails SelectionError(error) { @is_fault_of(error, selection) }
   claim if succeeds {
     every link: Link {
       result.ways_in.has(link) == @graph.enters(link, selection)
@@ -280,6 +291,7 @@ pub fn Tree.widen(self, selection: [Int]) -> [Int] fails SelectionError {
   claim never panics
   claim terminates
   claim succeeds == @is_selection(selection)
+  claim if fails SelectionError(error) { @is_fault_of(error, selection) }
   claim if succeeds { @graph.is_liftable(result) and includes(result, selection) }
 
   // Whatever else would do has all of these nodes, and none of them is listed twice.
