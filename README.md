@@ -57,8 +57,8 @@ A region's label describes its own nodes, with each child taken as a plain edge.
 |-|-|
 | `:sequence` | Two or more regions in a row, or a lone node, which has no children. |
 | `:choice` | Branches that part and meet again, with no way back. |
-| `:loop` | Something that can repeat, where each loop has one way in and one way out. |
-| `:tangle` | Anything else, such as a jump between branches, or a loop with a second way out. |
+| `:loop` | Something that can repeat, where each loop is entered at one node and left from one, by any number of edges. |
+| `:tangle` | Anything else, such as a jump between branches, or a loop that's left from two nodes. |
 
 `analyze` takes close to linear time and doesn't recurse, so depth is no problem. In our runs, half a
 million nodes took from under a second for a plain row to about five for a random tangle. A question
@@ -107,8 +107,8 @@ given, which it doesn't claim. It's proved that `new` can panic in no other way.
 each tree's ways in and out and its nesting, though it's proved that every tree passes.
 
 **Only tested,** against slow models on thousands of graphs:
-- That series-parallel means what the table of labels says, which is that nested branches and loops
-  with one way in and out can draw it. The model is compared on graphs of up to 30 nodes.
+- That series-parallel means what the table of labels says, which is that nested branches and such
+  loops can draw it. The model is compared on graphs of up to 30 nodes.
 - The order of the links in a group or a boundary, of the strays, of `regions`, of `nodes`, and of
   the children of anything but a sequence.
 

@@ -5,7 +5,8 @@ part proofs/kinds, proofs/tangles
 
 // A sequence is two or more regions in a row, or a lone node. A choice is branches that part and
 // meet again, and a loop can repeat. Either may be several that are nested or in a row, if they
-// share nodes. A tangle can't be drawn with nested branches and loops that have one way out.
+// share nodes. A tangle can't be drawn with nested branches and loops that are each entered at
+// one node and left from one.
 pub type Kind = sequence | choice | loop | tangle
 
 // A region's own nodes, numbered from 0, with an edge in place of each child.

@@ -26,10 +26,20 @@ test "what repeats and has one way out is a loop" {
   expect kind_of("ab bb ab") == :loop           // A choice ends at a loop's node.
 }
 
+test "a loop may have several edges in or out, if they share a node" {
+  expect kind_of("ab ba bc bd ce de") == :loop  // Both bc and bd leave it.
+  expect kind_of("ab ac bd cd ed de") == :loop  // Both bd and cd enter it.
+}
+
+test "a self-loop turns a choice into a loop, and leaves a tangle as it is" {
+  expect kind_of("aa ab ac bd cd") == :loop
+  expect kind_of("aa ab ac bc bd cd") == :tangle
+}
+
 test "anything else is a tangle" {
   expect kind_of("ab ac bc bd cd") == :tangle  // One branch jumps into the other.
-  expect kind_of("ab ba ac bc") == :tangle     // A loop has two ways out.
-  expect kind_of("ab ac cb bc") == :tangle     // A loop has two ways in.
+  expect kind_of("ab ba ac bc") == :tangle     // A loop is left from two nodes.
+  expect kind_of("ab ac cb bc") == :tangle     // A loop is entered at two nodes.
   expect kind_of("ab ba cb bc") == :tangle     // Two loops overlap.
 }
 
@@ -77,4 +87,25 @@ test "every label is the model's" {
   }
 
   expect kinds_seen.size == 4
+}
+
+// Unlike the model, this doesn't shrink the graph as the package does, so it can't share a mistake.
+test "in a loop, the nodes that repeat together are entered at one node and left from one" {
+  for drawing in drawings(500, 30) {
+    tree = analyze(flow_of(drawing))
+    for id, region in tree.regions {
+      if region.kind != :loop { continue }
+      shape = with_children_collapsed(tree, drawing, id)
+      links = shape.links()
+      own = tree.own_nodes(id)
+      for node in own {
+        together = own.filter(other => {
+          leads_to(shape.edges, node, other) and leads_to(shape.edges, other, node)
+        })
+
+        expect Set.of(shape.ways_in(together).map(link => links[link].1)).size == 1
+        expect Set.of(shape.ways_out(together).map(link => links[link].0)).size == 1
+      }
+    }
+  }
 }
