@@ -137,7 +137,6 @@ pub proof fn nothing_liftable_cuts_a_region(tree: Tree, id: Int, selection: [Int
     or not tree.touches(id, selection)
 
   lifting.liftable_cuts_no_region(tree.graph, tree.layout(), id, selection)
-  nesting.range_is_between(tree.graph, tree.layout(), id)
   audit.nodes_are_covered(tree.layout(), tree.graph.node_count, id)
 
   // The lemma speaks of sets, which have the same nodes as the lists.

@@ -126,7 +126,6 @@ pub fn Tree.nodes(self, id: Int) -> [Int] {
     every earlier in 0..later { result[earlier] != result[later] }
   }
 
-  proof shape.region_has_nodes(@graph, @layout(), id)
   @order[@regions[id].first..@regions[id].limit]
 }
 

@@ -1,5 +1,5 @@
 // A user's program, whose proofs rely on each of the package's calls and laws. test/importer.sh
-// proves it from outside.
+// proves it from outside. Keep each law's call, even where `stet prove --prune` would remove it.
 
 must only panic explicitly
 

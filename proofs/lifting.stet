@@ -58,7 +58,6 @@ proof fn nothing_cuts_a_part(
   claim is_subset(flow, set, whole) or is_subset(flow, whole, set) or are_apart(flow, whole, set)
 
   if is_inside(flow, a, step.nodes(flow)) {
-    unfold misses_no_part(flow, step, parts)
     prove any other in parts { is_subset(flow, set, other.nodes(flow)) }
     prove every other in parts { other == part or are_apart(flow, whole, other.nodes(flow)) }
   } else {

@@ -153,11 +153,6 @@ pub proof fn later_region_lacks_an_end(flow: FlowGraph, layout: Layout, earlier:
   audit.earlier_regions_nest(regions, flow.node_count, parent)
   children_are_in_order(flow, layout, parent)
   own_nodes_come_first(flow, layout, parent)
-  if not is_step(flow, regions[parent].entry, regions[parent].exit) {
-    children_make_a_row(flow, layout, parent)
-  }
-
-  prove regions[parent].first < regions[later].first or regions[later].limit < regions[parent].limit
 }
 
 // A picture numbers a region's own nodes in the order that the layout has them.
