@@ -182,6 +182,37 @@ pub spec fn FlowGraph.are_on_same_cycles(self, a: Link, b: Link) -> Bool {
   }
 }
 
+// A selection is a list of nodes in any order, and repeats don't matter.
+pub type SelectionError = empty | unknown_node(Int)
+
+SelectionError is Shown {
+  fn text(self) -> Text {
+    match self {
+      :empty => "nothing is selected"
+      :unknown_node(node) => "the selection has {node}, which isn't a node"
+    }
+  }
+}
+
+pub spec fn FlowGraph.is_selection(self, nodes: [Int]) -> Bool {
+  nodes.size > 0 and every node in nodes { 0 <= node < @node_count }
+}
+
+// Whether an error names something that's really wrong with a selection.
+pub spec fn FlowGraph.is_fault_of(self, error: SelectionError, selection: [Int]) -> Bool {
+  match error {
+    :empty => selection.size == 0
+    :unknown_node(node) => selection.has(node) and not @has_node(node)
+  }
+}
+
+internal fn FlowGraph.check_selection(self, selection: [Int]) fails SelectionError {
+  if selection.is_empty() { fail :empty }
+  for node in selection {
+    if not 0 <= node < @node_count { fail :unknown_node(node) }
+  }
+}
+
 // The links that cross into and out of some nodes. Each list has the closing link first, if it
 // crosses, and then the edges in rising order.
 pub data Boundary { ways_in: List<Link>, ways_out: List<Link> }

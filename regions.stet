@@ -21,6 +21,7 @@ pub type GraphError = flow.GraphError
 pub type Kind = kinds.Kind
 pub type Link = flow.Link
 pub type Region = nesting.Region
+pub type SelectionError = flow.SelectionError
 pub type Strays = flow.Strays
 
 // Sorts every link into a group with those that lie on exactly the same cycles. Each group is in
@@ -150,35 +151,10 @@ pub fn Tree.own_nodes(self, id: Int) -> [Int] {
   @order[region.first..@regions[child].first]
 }
 
-// A selection is a list of nodes in any order, and repeats don't matter.
-pub type SelectionError = empty | unknown_node(Int)
+pub spec fn Tree.is_selection(self, nodes: [Int]) -> Bool { @graph.is_selection(nodes) }
 
-SelectionError is Shown {
-  fn text(self) -> Text {
-    match self {
-      :empty => "nothing is selected"
-      :unknown_node(node) => "the selection has {node}, which isn't a node"
-    }
-  }
-}
-
-pub spec fn Tree.is_selection(self, nodes: [Int]) -> Bool {
-  nodes.size > 0 and every node in nodes { 0 <= node < @graph.node_count }
-}
-
-// Whether an error names something that's really wrong with a selection.
 pub spec fn Tree.is_fault_of(self, error: SelectionError, selection: [Int]) -> Bool {
-  match error {
-    :empty => selection.size == 0
-    :unknown_node(node) => selection.has(node) and not @graph.has_node(node)
-  }
-}
-
-fn Tree.check_selection(self, selection: [Int]) fails SelectionError {
-  if selection.is_empty() { fail :empty }
-  for node in selection {
-    if not 0 <= node < @graph.node_count { fail :unknown_node(node) }
-  }
+  @graph.is_fault_of(error, selection)
 }
 
 // The smallest region that holds all of a selection.
@@ -202,7 +178,7 @@ pub fn Tree.enclosing(self, selection: [Int]) -> Int fails SelectionError {
     every later in result + 1..@regions.size { not @holds_all(later, selection) }
   }
 
-  @check_selection(selection)
+  @graph.check_selection(selection)
   proof audit.owner_is_last(@layout(), @graph.node_count, selection[0])
   var id = @owners[selection[0]]
   for at, node in selection {
@@ -279,7 +255,7 @@ pub fn Tree.boundary(self, selection: [Int]) -> Boundary fails SelectionError {
     flow.has_no_repeats(result.ways_in) and flow.has_no_repeats(result.ways_out)
   }
 
-  @check_selection(selection)
+  @graph.check_selection(selection)
   @graph.boundary(selection)
 }
 
