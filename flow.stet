@@ -78,6 +78,11 @@ pub fn FlowGraph.new(node_count: Int, edges: [(Int, Int)], start: Int, end: Int)
   FlowGraph { node_count, edges, start, end, forward, backward }
 }
 
+// Makes a graph from numbers that the package worked out, so that an error would be its own bug.
+internal fn built(node_count: Int, edges: [(Int, Int)], start: Int, end: Int) -> FlowGraph {
+  FlowGraph.new(node_count, edges, start, end) catch _ { panic("an edit made a bad graph") }
+}
+
 // The library doesn't claim that a network lists each edge only once. That follows from its size,
 // so the size is checked here.
 fn network_of(node_count: Size, edges: [(Int, Int)]) -> Network {

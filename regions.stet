@@ -2,7 +2,7 @@
 
 pub module
 
-part laws
+part laws, pieces
 
 import ./audit
 import ./cycles

@@ -1,4 +1,5 @@
-// Slow and obvious answers, written from the words of SPEC.md. Nothing here calls the package.
+// Slow and obvious answers, written from the words of SPEC.md and the tickets. Nothing here calls
+// the package.
 
 pub data Drawing { node_count: Int, edges: List<(Int, Int)>, start: Int, end: Int }
 
@@ -104,3 +105,41 @@ pub fn Drawing.is_well_nested(self) -> Bool {
     })
   }
 }
+
+// The one way in or out of a set, as the nodes that it leaves and arrives at.
+fn Drawing.only(self, ways: [Int]) -> (Int, Int) {
+  [way] = ways else panic("the nodes can't be lifted")
+  @links()[way]
+}
+
+pub fn Drawing.edges_between(self, nodes: [Int]) -> List<Int> {
+  List.filled_by(@edges.size, e => e).filter(e => nodes.has(@edges[e].0) and nodes.has(@edges[e].1))
+}
+
+// The selected nodes and the edges between them, from where the way in arrives to where the way out
+// leaves.
+pub fn Drawing.piece(self, selection: [Int]) -> Drawing {
+  nodes = @nodes().filter(node => selection.has(node))
+  edges = @edges_between(selection).map(e => @edges[e])
+  Drawing {
+    node_count: nodes.size,
+    edges: edges.map(edge => (rank(nodes, edge.0), rank(nodes, edge.1))),
+    start: rank(nodes, @only(@ways_in(selection)).1),
+    end: rank(nodes, @only(@ways_out(selection)).0),
+  }
+}
+
+// The other nodes and edges, with a last node in the selection's place.
+pub fn Drawing.rest(self, selection: [Int]) -> Drawing {
+  others = @nodes().filter(node => not selection.has(node))
+  numbers = @nodes().map(node => if selection.has(node) { others.size } else { rank(others, node) })
+  edges = @edges.filter(edge => others.has(edge.0) or others.has(edge.1))
+  Drawing {
+    node_count: others.size + 1,
+    edges: edges.map(edge => (numbers[edge.0], numbers[edge.1])),
+    start: numbers[@start],
+    end: numbers[@end],
+  }
+}
+
+fn rank(nodes: [Int], node: Int) -> Int { nodes.count(other => other < node) }

@@ -8,6 +8,18 @@ pub fn flow_of(drawing: Drawing) -> FlowGraph {
   FlowGraph.new(drawing.node_count, drawing.edges, drawing.start, drawing.end)
 }
 
+pub fn drawing_of(graph: FlowGraph) -> Drawing {
+  Drawing { node_count: graph.node_count, edges: graph.edges, start: graph.start, end: graph.end }
+}
+
+// A graph in the form that a person would write it down, with its edges as in "0>1 1>2".
+pub fn written(node_count: Int, edges: Str, start: Int, end: Int) -> FlowGraph {
+  pairs = edges.words().map(word => (Int(word[0] - '0'), Int(word[2] - '0')))
+  FlowGraph.new(node_count, pairs, start, end)
+}
+
+pub fn one_choice() -> FlowGraph { written(6, "0>1 1>2 1>3 2>4 3>4 4>5", 0, 5) }
+
 // Reads edges such as "ab bc", where a is node 0. The first letter is the start, and the last
 // letter is the end.
 pub fn draw(text: Str) -> Drawing {
