@@ -65,7 +65,7 @@ pub fn FlowGraph.new(node_count: Int, edges: [(Int, Int)], start: Int, end: Int)
     0 <= e < edges.size and not (0 <= edges[e].0 < node_count and 0 <= edges[e].1 < node_count)
   }
 
-  if node_count > max_count or edges.size > max_count { fail :too_large }
+  if not fits(node_count, edges.size) { fail :too_large }
   if not 0 <= start < node_count { fail :unknown_start(start) }
   if not 0 <= end < node_count { fail :unknown_end(end) }
   for edge, (source, target) in edges {
@@ -76,6 +76,10 @@ pub fn FlowGraph.new(node_count: Int, edges: [(Int, Int)], start: Int, end: Int)
   forward = network_of(node_count, edges)
   backward = network_of(node_count, reversed)
   FlowGraph { node_count, edges, start, end, forward, backward }
+}
+
+internal fn fits(node_count: Int, edge_count: Int) -> Bool {
+  node_count <= max_count and edge_count <= max_count
 }
 
 // Makes a graph from numbers that the package worked out, so that an error would be its own bug.

@@ -1,4 +1,4 @@
-// Lifts a piece out of a graph.
+// Lifts a piece out of a graph, and puts one in.
 
 part of regions
 
@@ -72,4 +72,50 @@ fn portion_of(
     old_nodes,
     old_edges,
   }
+}
+
+// A graph with a piece put in. `new_nodes` has the new number of each of the piece's nodes.
+pub data Placed { graph: FlowGraph, new_nodes: List<Int> }
+
+pub type PutError =
+  | host_has_strays(Strays)
+  | piece_has_strays(Strays)
+  | unknown_node(Int)
+  | too_large
+
+PutError is Shown {
+  fn text(self) -> Text {
+    match self {
+      :host_has_strays(strays) => "in the host, {strays}"
+      :piece_has_strays(strays) => "in the piece, {strays}"
+      :unknown_node(node) => "the node to replace, {node}, isn't in the host"
+      :too_large => "{GraphError.too_large}"
+    }
+  }
+}
+
+// Replaces one of the host's nodes with a piece, whose node 0 takes that node's number. Its other
+// nodes and its edges follow the host's, so the host's numbers don't change.
+pub fn put_in(host: FlowGraph, node: Int, piece: FlowGraph) -> Placed fails PutError {
+  host_strays = host.strays()
+  if not host_strays.is_empty() { fail :host_has_strays(host_strays) }
+  piece_strays = piece.strays()
+  if not piece_strays.is_empty() { fail :piece_has_strays(piece_strays) }
+  if not 0 <= node < host.node_count { fail :unknown_node(node) }
+  node_count = host.node_count + piece.node_count - 1
+  if not flow.fits(node_count, host.edges.size + piece.edges.size) { fail :too_large }
+
+  new_nodes =
+    List.filled_by(piece.node_count, at => if at == 0 { node } else { host.node_count + at - 1 })
+  first = new_nodes[piece.start]
+  last = new_nodes[piece.end]
+  outer = host.edges.map(edge => (replaced(edge.0, node, last), replaced(edge.1, node, first)))
+  inner = piece.edges.map(edge => (new_nodes[edge.0], new_nodes[edge.1]))
+  start = replaced(host.start, node, first)
+  end = replaced(host.end, node, last)
+  Placed { graph: flow.built(node_count, outer + inner, start, end), new_nodes }
+}
+
+fn replaced(node: Int, from: Int, to: Int) -> Int {
+  if node == from { to } else { node }
 }

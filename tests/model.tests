@@ -143,3 +143,23 @@ pub fn Drawing.rest(self, selection: [Int]) -> Drawing {
 }
 
 fn rank(nodes: [Int], node: Int) -> Int { nodes.count(other => other < node) }
+
+// The numbers that a piece's nodes get when it replaces a node.
+pub fn Drawing.numbers_for(self, node: Int, piece: Drawing) -> List<Int> {
+  [node] + List.filled_by(piece.node_count - 1, at => @node_count + at)
+}
+
+pub fn Drawing.with_piece(self, node: Int, piece: Drawing) -> Drawing {
+  numbers = @numbers_for(node, piece)
+  var whole = copy self
+  for at, (source, target) in @edges {
+    if target == node { whole.edges[at].1 = numbers[piece.start] }
+    if source == node { whole.edges[at].0 = numbers[piece.end] }
+  }
+
+  if @start == node { whole.start = numbers[piece.start] }
+  if @end == node { whole.end = numbers[piece.end] }
+  whole.node_count += piece.node_count - 1
+  for (source, target) in piece.edges { whole.edges.push((numbers[source], numbers[target])) }
+  whole
+}
