@@ -2,7 +2,7 @@
 
 pub module
 
-part laws, pieces
+part junctions, laws, pieces
 
 import ./audit
 import ./cycles

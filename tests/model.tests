@@ -163,3 +163,43 @@ pub fn Drawing.with_piece(self, node: Int, piece: Drawing) -> Drawing {
   for (source, target) in piece.edges { whole.edges.push((numbers[source], numbers[target])) }
   whole
 }
+
+// The drawing with junctions around a selection, and the new selection, or none if it can't have
+// them.
+pub fn Drawing.with_junctions(self, selection: [Int]) -> (Drawing, List<Int>)? {
+  closing = @edges.size
+  finishing = -1
+  ways_in = @ways_in(selection)
+  ways_out = @ways_out(selection)
+  [first] = Set.of(ways_in.map(way => @links()[way].1)).keys() else return none
+  [next] = Set.of(ways_out.map(way => if way == closing { finishing } else { @edges[way].1 }))
+      .keys()
+    else return none
+
+  var joined = copy self, nodes = @nodes().filter(node => selection.has(node))
+  for (ways, target, joins_selection) in [(ways_in, first, false), (ways_out, next, true)] {
+    if ways.size == 1 { continue }
+    junction = joined.node_count
+    joined.node_count += 1
+    joined.edges.push((junction, target))
+    for way in ways {
+      if way == closing { joined.start = junction } else { joined.edges[way].1 = junction }
+    }
+
+    if joins_selection { nodes.push(junction) }
+  }
+
+  (joined, nodes)
+}
+
+// Skips over the nodes from `count` on, each of which has to have one edge out.
+pub fn Drawing.without_nodes_from(self, count: Int) -> Drawing {
+  onward = @nodes().map(node => {
+    if node < count { return node }
+    [edge] = @edges.filter(edge => edge.0 == node) else panic("a junction has one edge out")
+    edge.1
+  })
+
+  edges = @edges.filter(edge => edge.0 < count).map(edge => (edge.0, onward[edge.1]))
+  Drawing { node_count: count, edges, start: onward[@start], end: @end }
+}
