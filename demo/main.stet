@@ -1,5 +1,5 @@
 // A program that uses the package as a workflow editor would. It outlines how a shop handles an
-// order, and says which selections of steps could become a workflow of their own.
+// order, says which selections of steps could become a workflow of their own, and reuses one.
 
 import regions { FlowGraph, Region, Tree }
 
@@ -44,19 +44,23 @@ fn workflow(drawn: [(Step, Step)]) -> FlowGraph {
   FlowGraph.new(Step.all.size, edges, Int(Step.receive), Int(Step.close))
 }
 
-fn titles(nodes: [Int]) -> Text { nodes.map(node => Step.all[node].title).join(", ") }
+const step_names: List<Text> = Step.all.map(step => "{step.title}")
 
-fn describe(region: Region, own_nodes: [Int]) -> Text {
-  if region.kind != :sequence { return "{region.kind.name}: {titles(own_nodes)}" }
-  if region.children.is_empty() { titles(own_nodes) } else { "sequence" }
+fn titles(nodes: [Int], names: [Text] = step_names) -> Text {
+  nodes.map(node => names[node]).join(", ")
+}
+
+fn describe(region: Region, own_titles: Str) -> Text {
+  if region.kind != :sequence { return "{region.kind.name}: {own_titles}" }
+  if region.children.is_empty() { own_titles } else { "sequence" }
 }
 
 // The regions are already in the order of an outline.
-fn print_outline(tree: Tree) {
+fn print_outline(tree: Tree, names: [Text]) {
   var depths = List<Int>()
   for id, region in tree.regions {
     depths.push(if region.parent is some(parent) { depths[parent] + 1 } else { 0 })
-    Console.print("  ".repeat(depths[id]) + describe(region, tree.own_nodes(id)))
+    Console.print("  ".repeat(depths[id]) + describe(region, titles(tree.own_nodes(id), names)))
   }
 }
 
@@ -73,9 +77,37 @@ fn print_verdict(tree: Tree, steps: [Step]) {
   Console.print("  To lift it, also select: {titles(missing)}")
 }
 
+// Lifts out the steps that fetch an item, and uses them twice in a workflow for a gift set.
+fn reuse_fetching(graph: FlowGraph) {
+  // Both branches lead to `pack`, so they need a junction before they can be lifted without it.
+  steps: List<Step> = [:in_stock, :pick, :reorder, :wait]
+  joined = regions.add_junctions(graph, steps.map(step => Int(step)))
+  var joined_names = copy step_names
+  joined_names.grow_to(joined.graph.node_count, "junction")
+
+  piece = regions.lift(joined.graph, joined.selection).piece
+  Console.print("\nGiven a junction and lifted: {titles(piece.old_nodes, joined_names)}")
+
+  var gift_set = FlowGraph.new(3, [(0, 1), (1, 2)], 0, 2)
+  var names: List<Text> = ["mug", "tea", "wrap"]
+  for node in [0, 1] {
+    item = copy names[node]
+    placed = regions.put_in(gift_set, node, piece.graph)
+    names.grow_to(placed.graph.node_count, "")
+    for at, number in placed.new_nodes {
+      names[number] = "{joined_names[piece.old_nodes[at]]} ({item})"
+    }
+
+    gift_set = placed.graph
+  }
+
+  Console.print("\nUsed twice, for a gift set:")
+  print_outline(regions.analyze(gift_set), names)
+}
+
 fn main() {
   tree = regions.analyze(workflow(arrows))
-  print_outline(tree)
+  print_outline(tree, step_names)
   print_verdict(tree, [:reorder, :wait])
   print_verdict(tree, [:charge, :paid])
 
@@ -85,4 +117,6 @@ fn main() {
       "\nWithout the arrow from wait to pack, these are dead ends: {titles(strays.dead_ends)}"
     )
   }
+
+  reuse_fetching(tree.graph)
 }

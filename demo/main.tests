@@ -1,6 +1,6 @@
 import system { FakeLog, FakeStdout }
 
-test "the demo outlines the workflow and judges the selections" {
+test "the demo outlines the workflow, judges the selections and reuses a piece" {
   var stdout = FakeStdout.new()
   code = with Console = edit stdout, Log = FakeLog.new() { main() }
   expect code == 0
@@ -24,6 +24,22 @@ test "the demo outlines the workflow and judges the selections" {
       To lift it, also select: remind
 
     Without the arrow from wait to pack, these are dead ends: reorder, wait
+
+    Given a junction and lifted: in stock?, pick, reorder, wait, junction
+
+    Used twice, for a gift set:
+    sequence
+      choice: in stock? (mug), junction (mug)
+        pick (mug)
+        sequence
+          reorder (mug)
+          wait (mug)
+      choice: in stock? (tea), junction (tea)
+        pick (tea)
+        sequence
+          reorder (tea)
+          wait (tea)
+      wrap
 
     """
 }
