@@ -36,6 +36,26 @@ fn run(name: Str, edges: [(Int, Int)], root_kind: Kind) -> Tree {
   tree
 }
 
+// Gives a selection junctions, lifts it and puts it back, and puts the whole graph inside itself.
+fn run_edits(name: Str, edges: [(Int, Int)], selection: [Int], junctions: Int) {
+  graph = FlowGraph.new(size, edges, 0, last)
+  began = Clock.monotonic()
+  joined = regions.add_junctions(graph, selection)
+  lifted = regions.lift(joined.graph, joined.selection)
+  back = regions.put_in(lifted.rest.graph, lifted.stand_in, lifted.piece.graph).graph
+  doubled = regions.put_in(graph, 0, graph).graph
+  elapsed = Clock.monotonic() - began
+  Console.print("editing {name}: {edges.size} edges, {elapsed.ms()} ms")
+
+  check(joined.graph.node_count == size + junctions, "count of junctions")
+  old_nodes = lifted.rest.old_nodes + lifted.piece.old_nodes
+  old_edges = lifted.rest.old_edges + lifted.piece.old_edges
+  restored = back.edges.map(edge => (old_nodes[edge.0], old_nodes[edge.1]))
+  check(back.edges.size == joined.graph.edges.size, "count of edges after putting back")
+  check(restored == old_edges.map(e => joined.graph.edges[e]), "edges after putting back")
+  check(doubled.node_count == 2 * size - 1 and doubled.strays().is_empty(), "graph inside itself")
+}
+
 fn main() {
   check(run("a row", row(), :sequence).regions.size == size + 1, "count")
   check(run("a wide choice", fan(), :choice).regions.size == size - 1, "count")
@@ -53,6 +73,14 @@ fn main() {
   check(run("retries from the start", row() + retries, :loop).regions.size == 1, "count")
 
   _ = run("random jumps", row() + jumps_anywhere() + [(0, last)], :tangle)
+
+  all_but_end = List.filled_by(last, node => last - 1 - node)
+  run_edits("a row", row(), all_but_end[..half], 0)
+  run_edits("a wide choice", fan(), all_but_end + all_but_end, 1)
+  run_edits("the end of a wide choice", fan(), [last], 1)
+  run_edits("retries from the start", row() + retries, [0], 1)
+  run_edits("else-ifs with two ways in", row() + early_ends + [(0, 1)], all_but_end[..last - 1], 2)
+  run_edits("random jumps", row() + jumps_anywhere(), all_but_end + [last], 0)
 
   strays = FlowGraph.new(size, row(), half, half).strays()
   check(strays.unreachable.size == half and strays.dead_ends.size == half - 1, "strays")
