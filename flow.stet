@@ -84,6 +84,15 @@ internal fn fits(node_count: Int, edge_count: Int) -> Bool {
 
 // Makes a graph from numbers that the package worked out, so that an error would be its own bug.
 internal fn built(node_count: Int, edges: [(Int, Int)], start: Int, end: Int) -> FlowGraph {
+  proved require node_count < 1 << 30, edges.size < 1 << 30
+  proved require 0 <= start < node_count, 0 <= end < node_count
+  proved require every edge in edges { 0 <= edge.0 < node_count and 0 <= edge.1 < node_count }
+  claim never panics except [network_has_wrong_size]
+  claim result.node_count == node_count,
+    result.edges == edges,
+    result.start == start,
+    result.end == end
+
   FlowGraph.new(node_count, edges, start, end) catch _ { panic("an edit made a bad graph") }
 }
 
@@ -100,7 +109,9 @@ fn network_of(node_count: Size, edges: [(Int, Int)]) -> Network {
   network
 }
 
-fn network_has_wrong_size() -> never { panic("the network doesn't have one place for each edge") }
+internal fn network_has_wrong_size() -> never {
+  panic("the network doesn't have one place for each edge")
+}
 
 // One of the graph's edges, or the closing link that joins the end back to the start. That link is
 // the way in to whatever holds the start, and the way out of whatever holds the end.
@@ -263,6 +274,14 @@ pub spec fn has_no_repeats(links: [Link]) -> Bool {
   }
 }
 
+// Whether a boundary lists just the links that cross, once each.
+pub spec fn FlowGraph.is_boundary(self, boundary: Boundary, nodes: [Int]) -> Bool {
+  (every link: Link { boundary.ways_in.has(link) == @enters(link, nodes) })
+    and (every link: Link { boundary.ways_out.has(link) == @leaves(link, nodes) })
+    and has_no_repeats(boundary.ways_in)
+    and has_no_repeats(boundary.ways_out)
+}
+
 // Looks only at the edges that touch the nodes, so a small selection is quick in a large graph.
 internal fn FlowGraph.boundary(self, nodes: [Int]) -> Boundary {
   proved require every node in nodes { @has_node(node) }
@@ -367,6 +386,16 @@ pub spec fn FlowGraph.is_all_on_routes(self) -> Bool {
   every node in 0..@node_count {
     leads_to(@edges, @start, node) and leads_to(@edges, node, @end)
   }
+}
+
+// Whether a report lists just the nodes that are on no route.
+pub spec fn FlowGraph.are_strays(self, strays: Strays) -> Bool {
+  (every node: Int {
+    strays.unreachable.has(node) == (@has_node(node) and not leads_to(@edges, @start, node))
+  })
+    and every node: Int {
+      strays.dead_ends.has(node) == (@has_node(node) and not leads_to(@edges, node, @end))
+    }
 }
 
 pub fn FlowGraph.strays(self) -> Strays {

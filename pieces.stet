@@ -9,6 +9,63 @@ pub data Portion { graph: FlowGraph, old_nodes: List<Int>, old_edges: List<Int> 
 // The stand-in is the last node of the rest. It's new, so it isn't in `rest.old_nodes`.
 pub data Lifted { piece: Portion, rest: Portion, stand_in: Int }
 
+pub spec fn is_rising(numbers: [Int]) -> Bool {
+  every later in 0..numbers.size {
+    every earlier in 0..later { numbers[earlier] < numbers[later] }
+  }
+}
+
+// An old node's new number, or the stand-in's if it was left out.
+pub spec fn number_among(old_nodes: [Int], node: Int) -> Int {
+  old_nodes.find(node) else old_nodes.size
+}
+
+// Whether a portion has a graph's nodes and edges in their old order, as its lists say, and starts
+// and ends at two of that graph's nodes.
+pub spec fn Portion.is_copied_from(self, whole: FlowGraph, start: Int, end: Int) -> Bool {
+  is_rising(@old_nodes)
+    and is_rising(@old_edges)
+    and @graph.start == number_among(@old_nodes, start)
+    and @graph.end == number_among(@old_nodes, end)
+    and @graph.edges.size == @old_edges.size
+    and every at in 0..@old_edges.size {
+      0 <= @old_edges[at] < whole.edges.size
+        and @graph.edges[at].0 == number_among(@old_nodes, whole.edges[@old_edges[at]].0)
+        and @graph.edges[at].1 == number_among(@old_nodes, whole.edges[@old_edges[at]].1)
+    }
+}
+
+pub spec fn is_between(graph: FlowGraph, e: Int, nodes: [Int]) -> Bool {
+  0 <= e < graph.edges.size and nodes.has(graph.edges[e].0) and nodes.has(graph.edges[e].1)
+}
+
+// Whether a portion is the selected nodes and the edges between them, from where the way in arrives
+// to where the way out leaves.
+pub spec fn Portion.is_piece_of(self, whole: FlowGraph, selection: [Int]) -> Bool {
+  @graph.node_count == @old_nodes.size
+    and (every node: Int { @old_nodes.has(node) == selection.has(node) })
+    and (every e: Int { @old_edges.has(e) == is_between(whole, e, selection) })
+    and any entry: Link {
+      any exit: Link {
+        whole.is_only_way_in(entry, selection)
+          and whole.is_only_way_out(exit, selection)
+          and @is_copied_from(whole, whole.head(entry), whole.tail(exit))
+      }
+    }
+}
+
+// Whether a portion is the other nodes and edges, with a last node in the selection's place.
+pub spec fn Portion.is_rest_of(self, whole: FlowGraph, selection: [Int]) -> Bool {
+  @graph.node_count == @old_nodes.size + 1
+    and (every node: Int {
+      @old_nodes.has(node) == (whole.has_node(node) and not selection.has(node))
+    })
+    and (every e: Int {
+      @old_edges.has(e) == (0 <= e < whole.edges.size and not is_between(whole, e, selection))
+    })
+    and @is_copied_from(whole, whole.start, whole.end)
+}
+
 // A selection has more than one way in, or more than one way out.
 pub data LiftError { boundary: Boundary }
 
@@ -22,20 +79,65 @@ LiftError is Shown {
 // rest, where a stand-in takes the selection's place.
 pub fn lift(graph: FlowGraph, selection: [Int]) -> Lifted
     fails Strays | SelectionError | LiftError {
+  claim never panics except [flow.network_has_wrong_size]
+  claim terminates
+  claim succeeds
+    == (graph.is_all_on_routes() and graph.is_selection(selection) and graph.is_liftable(selection))
+  claim (fails Strays(_)) == not graph.is_all_on_routes()
+  claim if fails Strays(found) { graph.are_strays(found) }
+  claim if fails SelectionError(error) { graph.is_fault_of(error, selection) }
+  claim if fails LiftError(error) {
+    graph.is_selection(selection) and graph.is_boundary(error.boundary, selection)
+  }
+
+  claim if succeeds { result.piece.is_piece_of(graph, selection) }
+  claim if succeeds {
+    result.rest.is_rest_of(graph, selection) and result.stand_in == result.rest.old_nodes.size
+  }
+
   strays = graph.strays()
   if not strays.is_empty() { fail strays }
   graph.check_selection(selection)
   boundary = graph.boundary(selection)
+  proof boundary_says_if_liftable(graph, boundary, selection)
   if boundary.ways_in.size != 1 or boundary.ways_out.size != 1 { fail LiftError { boundary } }
 
-  var is_selected = List.filled(graph.node_count, false)
-  for node in selection { is_selected[node] = true }
-  (piece_nodes, rest_nodes) = split(is_selected)
-  (piece_edges, rest_edges) =
-    split(graph.edges.map(edge => is_selected[edge.0] and is_selected[edge.1]))
+  (entry, exit) = (boundary.ways_in[0], boundary.ways_out[0])
+  prove graph.is_only_way_in(entry, selection), graph.is_only_way_out(exit, selection)
+  cut_out(graph, selection, entry, exit)
+}
 
-  first = graph.target(boundary.ways_in[0])
-  last = graph.source(boundary.ways_out[0])
+fn cut_out(graph: FlowGraph, selection: [Int], entry: Link, exit: Link) -> Lifted {
+  proved require graph.is_selection(selection)
+  proved require graph.is_only_way_in(entry, selection), graph.is_only_way_out(exit, selection)
+  claim never panics except [flow.network_has_wrong_size]
+  claim result.piece.is_piece_of(graph, selection), result.rest.is_rest_of(graph, selection)
+  claim result.stand_in == result.rest.old_nodes.size
+
+  var is_selected = List.filled(graph.node_count, false)
+  for at, node in selection {
+    invariant every other in 0..graph.node_count {
+      is_selected[other] == selection[..at].has(other)
+    }
+
+    is_selected[node] = true
+  }
+
+  (piece_nodes, rest_nodes) = split(is_selected)
+  prove every node: Int { piece_nodes.has(node) == selection.has(node) }
+  prove every node: Int {
+    rest_nodes.has(node) == (graph.has_node(node) and not selection.has(node))
+  }
+
+  is_inside = graph.edges.map(edge => is_selected[edge.0] and is_selected[edge.1])
+  (piece_edges, rest_edges) = split(is_inside)
+  prove every e: Int { piece_edges.has(e) == is_between(graph, e, selection) }
+  prove every e: Int {
+    rest_edges.has(e) == (0 <= e < graph.edges.size and not is_between(graph, e, selection))
+  }
+
+  first = graph.target(entry)
+  last = graph.source(exit)
   stand_in = rest_nodes.size
   Lifted {
     piece: portion_of(graph, piece_nodes.size, piece_nodes, piece_edges, first, last),
@@ -46,6 +148,11 @@ pub fn lift(graph: FlowGraph, selection: [Int]) -> Lifted
 
 // The indexes of the flags that are set, and of those that aren't.
 fn split(flags: [Bool]) -> (List<Int>, List<Int>) {
+  claim never panics
+  claim is_rising(result.0), is_rising(result.1), result.0.size + result.1.size == flags.size
+  claim every at: Int { result.0.has(at) == (0 <= at < flags.size and flags[at]) }
+  claim every at: Int { result.1.has(at) == (0 <= at < flags.size and not flags[at]) }
+
   var set = List<Int>(), unset = List<Int>()
   for at, flag in flags {
     if flag { set.push(at) } else { unset.push(at) }
@@ -64,8 +171,32 @@ fn portion_of(
   start: Int,
   end: Int,
 ) -> Portion {
+  proved require is_rising(old_nodes), every node in old_nodes { graph.has_node(node) }
+  proved require is_rising(old_edges), every e in old_edges { 0 <= e < graph.edges.size }
+  proved require node_count <= graph.node_count, old_edges.size <= graph.edges.size
+  proved require graph.has_node(start), graph.has_node(end)
+  proved require node_count == old_nodes.size + 1
+    or (node_count == old_nodes.size
+      and old_nodes.has(start)
+      and old_nodes.has(end)
+      and every e in old_edges { is_between(graph, e, old_nodes) })
+  claim never panics except [flow.network_has_wrong_size]
+  claim result.graph.node_count == node_count,
+    result.old_nodes == old_nodes,
+    result.old_edges == old_edges
+  claim result.is_copied_from(graph, start, end)
+
   var numbers = List<Int>.filled(graph.node_count, old_nodes.size)
-  for number, node in old_nodes { numbers[node] = number }
+  for number, node in old_nodes {
+    invariant every done in 0..number { numbers[old_nodes[done]] == done }
+    invariant every other in 0..graph.node_count {
+      old_nodes.has(other) or numbers[other] == old_nodes.size
+    }
+
+    numbers[node] = number
+  }
+
+  prove every node in 0..graph.node_count { numbers[node] == number_among(old_nodes, node) }
   edges = old_edges.map(e => (numbers[graph.edges[e].0], numbers[graph.edges[e].1]))
   Portion {
     graph: flow.built(node_count, edges, numbers[start], numbers[end]),

@@ -2,7 +2,7 @@
 
 pub module
 
-part junctions, laws, pieces
+part junctions, laws, pieces, proofs/pieces
 
 import ./audit
 import ./cycles
@@ -223,18 +223,7 @@ pub fn Tree.can_lift(self, selection: [Int]) -> Bool fails SelectionError {
   claim if succeeds { result == @graph.is_liftable(selection) }
 
   boundary = @boundary(selection)
-  prove (boundary.ways_in.size == 1)
-      == any entry: Link { @graph.is_only_way_in(entry, selection) } by {
-    if boundary.ways_in.size > 0 { prove @graph.enters(boundary.ways_in[0], selection) }
-    if boundary.ways_in.size > 1 { prove @graph.enters(boundary.ways_in[1], selection) }
-  }
-
-  prove (boundary.ways_out.size == 1)
-      == any exit: Link { @graph.is_only_way_out(exit, selection) } by {
-    if boundary.ways_out.size > 0 { prove @graph.leaves(boundary.ways_out[0], selection) }
-    if boundary.ways_out.size > 1 { prove @graph.leaves(boundary.ways_out[1], selection) }
-  }
-
+  proof boundary_says_if_liftable(@graph, boundary, selection)
   boundary.ways_in.size == 1 and boundary.ways_out.size == 1
 }
 
