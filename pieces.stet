@@ -208,6 +208,27 @@ fn portion_of(
 // A graph with a piece put in. `new_nodes` has the new number of each of the piece's nodes.
 pub data Placed { graph: FlowGraph, new_nodes: List<Int> }
 
+// Whether a graph is the host with a piece in place of one of its nodes.
+pub spec fn Placed.is_made_of(self, host: FlowGraph, node: Int, piece: FlowGraph) -> Bool {
+  if @new_nodes.size != piece.node_count { return false }
+  first = @new_nodes[piece.start]
+  last = @new_nodes[piece.end]
+  @new_nodes[0] == node
+    and (every at in 1..piece.node_count { @new_nodes[at] == host.node_count + at - 1 })
+    and @graph.node_count == host.node_count + piece.node_count - 1
+    and @graph.start == (if host.start == node { first } else { host.start })
+    and @graph.end == (if host.end == node { last } else { host.end })
+    and @graph.edges.size == host.edges.size + piece.edges.size
+    and (every e in 0..host.edges.size {
+      @graph.edges[e].0 == (if host.edges[e].0 == node { last } else { host.edges[e].0 })
+        and @graph.edges[e].1 == (if host.edges[e].1 == node { first } else { host.edges[e].1 })
+    })
+    and every e in 0..piece.edges.size {
+      @graph.edges[host.edges.size + e].0 == @new_nodes[piece.edges[e].0]
+        and @graph.edges[host.edges.size + e].1 == @new_nodes[piece.edges[e].1]
+    }
+}
+
 pub type PutError =
   | host_has_strays(Strays)
   | piece_has_strays(Strays)
@@ -228,6 +249,24 @@ PutError is Shown {
 // Replaces one of the host's nodes with a piece, whose node 0 takes that node's number. Its other
 // nodes and its edges follow the host's, so the host's numbers don't change.
 pub fn put_in(host: FlowGraph, node: Int, piece: FlowGraph) -> Placed fails PutError {
+  spec is_too_large = host.node_count + piece.node_count - 1 >= 1 << 30
+    or host.edges.size + piece.edges.size >= 1 << 30
+
+  claim never panics except [flow.network_has_wrong_size]
+  claim terminates
+  claim succeeds
+    == (host.is_all_on_routes()
+      and piece.is_all_on_routes()
+      and host.has_node(node)
+      and not is_too_large)
+  claim (fails :host_has_strays(_)) == not host.is_all_on_routes()
+  claim (fails :piece_has_strays(_)) == (host.is_all_on_routes() and not piece.is_all_on_routes())
+  claim if fails :host_has_strays(found) { host.are_strays(found) }
+  claim if fails :piece_has_strays(found) { piece.are_strays(found) }
+  claim if fails :unknown_node(unknown) { unknown == node and not host.has_node(node) }
+  claim if fails :too_large { is_too_large }
+  claim if succeeds { result.is_made_of(host, node, piece) }
+
   host_strays = host.strays()
   if not host_strays.is_empty() { fail :host_has_strays(host_strays) }
   piece_strays = piece.strays()
