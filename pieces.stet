@@ -95,6 +95,10 @@ pub fn lift(graph: FlowGraph, selection: [Int]) -> Lifted
     result.rest.is_rest_of(graph, selection) and result.stand_in == result.rest.old_nodes.size
   }
 
+  claim if succeeds {
+    result.piece.graph.is_all_on_routes() and result.rest.graph.is_all_on_routes()
+  }
+
   strays = graph.strays()
   if not strays.is_empty() { fail strays }
   graph.check_selection(selection)
@@ -104,7 +108,10 @@ pub fn lift(graph: FlowGraph, selection: [Int]) -> Lifted
 
   (entry, exit) = (boundary.ways_in[0], boundary.ways_out[0])
   prove graph.is_only_way_in(entry, selection), graph.is_only_way_out(exit, selection)
-  cut_out(graph, selection, entry, exit)
+  lifted = cut_out(graph, selection, entry, exit)
+  proof piece_has_no_strays(graph, selection, lifted.piece, entry, exit)
+  proof rest_has_no_strays(graph, selection, lifted.rest)
+  lifted
 }
 
 fn cut_out(graph: FlowGraph, selection: [Int], entry: Link, exit: Link) -> Lifted {
@@ -266,6 +273,7 @@ pub fn put_in(host: FlowGraph, node: Int, piece: FlowGraph) -> Placed fails PutE
   claim if fails :unknown_node(unknown) { unknown == node and not host.has_node(node) }
   claim if fails :too_large { is_too_large }
   claim if succeeds { result.is_made_of(host, node, piece) }
+  claim if succeeds { result.graph.is_all_on_routes() }
 
   host_strays = host.strays()
   if not host_strays.is_empty() { fail :host_has_strays(host_strays) }
@@ -283,7 +291,9 @@ pub fn put_in(host: FlowGraph, node: Int, piece: FlowGraph) -> Placed fails PutE
   inner = piece.edges.map(edge => (new_nodes[edge.0], new_nodes[edge.1]))
   start = replaced(host.start, node, first)
   end = replaced(host.end, node, last)
-  Placed { graph: flow.built(node_count, outer + inner, start, end), new_nodes }
+  placed = Placed { graph: flow.built(node_count, outer + inner, start, end), new_nodes }
+  proof placed_has_no_strays(host, node, piece, placed)
+  placed
 }
 
 fn replaced(node: Int, from: Int, to: Int) -> Int {

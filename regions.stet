@@ -6,7 +6,7 @@ part junctions, laws, pieces, proofs/pieces
 
 import ./audit
 import ./cycles
-import ./flow
+import ./flow { NodeSet, nodes_where }
 import ./kinds
 import ./nesting
 import ./proofs/chains

@@ -152,3 +152,55 @@ proof fn lists_edges_once(network: Network, edges: [(Int, Int)], node: Size, at:
     place_holds_edge(network, edges, e)
   }
 }
+
+// Whether whatever follows a node of a set, by an edge or by the closing link, is in the set too.
+internal spec fn FlowGraph.is_closed(self, set: NodeSet) -> Bool {
+  (if set.has(@end) { set.has(@start) }) and every e in 0..@edges.size {
+    if set.has(@edges[e].0) { set.has(@edges[e].1) }
+  }
+}
+
+// A graph has no strays if each closed set has all of its nodes or none.
+internal proof fn has_no_strays(flow: FlowGraph) {
+  require every set: NodeSet {
+    if flow.is_closed(set) {
+      every node in 0..flow.node_count { set.has(node) == set.has(flow.start) }
+    }
+  }
+
+  claim flow.is_all_on_routes()
+
+  edges = flow.edges
+  route_leads(edges, Route { nodes: [flow.start] }, flow.start, flow.start)
+  route_leads(edges, Route { nodes: [flow.end] }, flow.end, flow.end)
+  reached = nodes_where(flow.node_count, node => leads_to(edges, flow.start, node))
+  prove every e in 0..edges.size {
+    if reached.has(edges[e].0) { reached.has(edges[e].1) }
+  } by {
+    routes_extend(edges, flow.start, edges[e].0, edges[e].1)
+  }
+
+  prove flow.is_closed(reached)
+  prove every node in 0..flow.node_count { reached.has(node) }
+
+  dead_ends = nodes_where(flow.node_count, node => not leads_to(edges, node, flow.end))
+  prove every e in 0..edges.size {
+    if not dead_ends.has(edges[e].1) { not dead_ends.has(edges[e].0) }
+  } by {
+    routes_begin_earlier(edges, edges[e].0, edges[e].1, flow.end)
+  }
+
+  prove flow.is_closed(dead_ends)
+  prove every node in 0..flow.node_count { not dead_ends.has(node) }
+}
+
+proof fn routes_begin_earlier(edges: [(Int, Int)], earlier: Int, node: Int, goal: Int) {
+  require edges.has((earlier, node)), leads_to(edges, node, goal)
+  claim leads_to(edges, earlier, goal)
+
+  prove every route: Route {
+    if is_route(edges, route.nodes, node, goal) { leads_to(edges, earlier, goal) }
+  } by {
+    route_leads(edges, Route { nodes: [earlier] + route.nodes }, earlier, goal)
+  }
+}

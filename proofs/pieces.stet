@@ -18,3 +18,158 @@ proof fn boundary_says_if_liftable(graph: FlowGraph, boundary: Boundary, selecti
     if boundary.ways_out.size > 1 { prove graph.leaves(boundary.ways_out[1], selection) }
   }
 }
+
+spec fn is_all_or_nothing(graph: FlowGraph, set: NodeSet) -> Bool {
+  every node in 0..graph.node_count { set.has(node) == set.has(graph.start) }
+}
+
+proof fn closed_set_is_all_or_nothing(graph: FlowGraph, set: NodeSet) {
+  require graph.is_all_on_routes(), graph.is_closed(set)
+  claim is_all_or_nothing(graph, set)
+
+  cuts.all_or_nothing(graph, set)
+}
+
+// Each of these lemmas takes a closed set of the new graph, and finds one in the old graph.
+proof fn piece_has_no_strays(
+  graph: FlowGraph,
+  selection: [Int],
+  piece: Portion,
+  entry: Link,
+  exit: Link,
+) {
+  require graph.is_all_on_routes(),
+    graph.is_selection(selection),
+    piece.is_piece_of(graph, selection)
+  require graph.is_only_way_in(entry, selection), graph.is_only_way_out(exit, selection)
+  claim piece.graph.is_all_on_routes()
+
+  prove piece.is_copied_from(graph, graph.head(entry), graph.tail(exit))
+  prove every set: NodeSet {
+    if piece.graph.is_closed(set) { is_all_or_nothing(piece.graph, set) }
+  } by {
+    // The other nodes lead from the piece's end round to its start.
+    before = nodes_where(graph.node_count, node => {
+      set.has(
+        if selection.has(node) { number_among(piece.old_nodes, node) } else { piece.graph.start }
+      )
+    })
+
+    prove every e in 0..graph.edges.size {
+      if before.has(graph.edges[e].0) { before.has(graph.edges[e].1) }
+    } by {
+      if graph.enters(:edge(e), selection) {
+        prove entry == :edge(e)
+      } else if graph.leaves(:edge(e), selection) {
+        prove exit == :edge(e)
+      } else if is_between(graph, e, selection) {
+        edge_is_copied(graph, piece, graph.head(entry), graph.tail(exit), e)
+      }
+    }
+
+    prove if selection.has(graph.start) { graph.enters(:closing, selection) and entry == :closing }
+    prove if selection.has(graph.end) { graph.leaves(:closing, selection) and exit == :closing }
+    closed_set_is_all_or_nothing(graph, before)
+    numbers_are_places(piece.old_nodes)
+    prove every node in 0..piece.old_nodes.size {
+      set.has(node) == before.has(piece.old_nodes[node])
+    }
+  }
+
+  flow.has_no_strays(piece.graph)
+}
+
+proof fn numbers_are_places(old_nodes: [Int]) {
+  require is_rising(old_nodes)
+  claim every at in 0..old_nodes.size { number_among(old_nodes, old_nodes[at]) == at }
+}
+
+proof fn edge_is_copied(graph: FlowGraph, portion: Portion, start: Int, end: Int, e: Int) {
+  require portion.is_copied_from(graph, start, end), portion.old_edges.has(e)
+  claim 0 <= e < graph.edges.size and any at in 0..portion.graph.edges.size {
+    portion.graph.edges[at].0 == number_among(portion.old_nodes, graph.edges[e].0)
+      and portion.graph.edges[at].1 == number_among(portion.old_nodes, graph.edges[e].1)
+  }
+}
+
+proof fn rest_has_no_strays(graph: FlowGraph, selection: [Int], rest: Portion) {
+  require graph.is_all_on_routes(), graph.is_selection(selection), rest.is_rest_of(graph, selection)
+  claim rest.graph.is_all_on_routes()
+
+  prove every set: NodeSet {
+    if rest.graph.is_closed(set) { is_all_or_nothing(rest.graph, set) }
+  } by {
+    before = nodes_where(graph.node_count, node => set.has(number_among(rest.old_nodes, node)))
+    prove every e in 0..graph.edges.size {
+      if before.has(graph.edges[e].0) { before.has(graph.edges[e].1) }
+    } by {
+      if not is_between(graph, e, selection) {
+        edge_is_copied(graph, rest, graph.start, graph.end, e)
+      }
+    }
+
+    closed_set_is_all_or_nothing(graph, before)
+    numbers_are_places(rest.old_nodes)
+    prove every node in 0..rest.old_nodes.size { set.has(node) == before.has(rest.old_nodes[node]) }
+    prove set.has(rest.old_nodes.size) == before.has(selection[0])
+  }
+
+  flow.has_no_strays(rest.graph)
+}
+
+proof fn placed_has_no_strays(host: FlowGraph, node: Int, piece: FlowGraph, placed: Placed) {
+  require host.is_all_on_routes(), piece.is_all_on_routes(), host.has_node(node)
+  require placed.is_made_of(host, node, piece)
+  claim placed.graph.is_all_on_routes()
+
+  prove every set: NodeSet {
+    if placed.graph.is_closed(set) { is_all_or_nothing(placed.graph, set) }
+  } by {
+    closed_set_of_placed(host, node, piece, placed, set)
+  }
+
+  flow.has_no_strays(placed.graph)
+}
+
+proof fn closed_set_of_placed(
+  host: FlowGraph,
+  node: Int,
+  piece: FlowGraph,
+  placed: Placed,
+  set: NodeSet,
+) {
+  require host.is_all_on_routes(), piece.is_all_on_routes(), host.has_node(node)
+  require placed.is_made_of(host, node, piece), placed.graph.is_closed(set)
+  claim is_all_or_nothing(placed.graph, set)
+
+  // If the set has the piece's start it has the whole piece, and if it has any of it, it has its
+  // end.
+  inner = nodes_where(piece.node_count, at => set.has(placed.new_nodes.get(at) else -1))
+  prove every e in 0..piece.edges.size {
+    if inner.has(piece.edges[e].0) { inner.has(piece.edges[e].1) }
+  } by {
+    prove placed.graph.edges[host.edges.size + e].0 == placed.new_nodes[piece.edges[e].0]
+  }
+
+  if inner.has(piece.start) or not inner.has(piece.end) {
+    closed_set_is_all_or_nothing(piece, inner)
+  }
+
+  // So the host has a closed set, whichever end of the piece stands for the replaced node.
+  by_start = nodes_where(host.node_count, at => if at == node {
+    inner.has(piece.start)
+  } else {
+    set.has(at)
+  })
+
+  by_end =
+    nodes_where(host.node_count, at => if at == node { inner.has(piece.end) } else { set.has(at) })
+  closed_set_is_all_or_nothing(host, by_start)
+  closed_set_is_all_or_nothing(host, by_end)
+  prove inner.has(piece.start) == inner.has(piece.end)
+  prove every at in 0..piece.node_count { inner.has(at) == by_start.has(host.start) }
+  prove every at in 0..host.node_count { set.has(at) == by_start.has(at) }
+  prove every at in host.node_count..placed.graph.node_count {
+    set.has(at) == inner.has(at - host.node_count + 1)
+  }
+}
