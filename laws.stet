@@ -229,3 +229,52 @@ pub proof fn a_sequence_or_choice_never_repeats(tree: Tree, id: Int, cycle: [Lin
     steps.is_inside(tree.graph, link, tree.layout().span(id).nodes(tree.graph))
   }
 }
+
+// Whether a list has each of the numbers `0..count` once, and nothing else.
+pub spec fn has_each_once(numbers: [Int], count: Int) -> Bool {
+  numbers.size == count
+    and (every number: Int { numbers.has(number) == (0 <= number < count) })
+    and every later in 0..numbers.size {
+      every earlier in 0..later { numbers[earlier] != numbers[later] }
+    }
+}
+
+// Whether a graph is the original under other numbers, given the old number of each node and edge.
+pub spec fn is_renumbered(
+  graph: FlowGraph,
+  original: FlowGraph,
+  old_nodes: [Int],
+  old_edges: [Int],
+) -> Bool {
+  graph.node_count == original.node_count
+    and graph.edges.size == original.edges.size
+    and has_each_once(old_nodes, original.node_count)
+    and has_each_once(old_edges, original.edges.size)
+    and old_nodes[graph.start] == original.start
+    and old_nodes[graph.end] == original.end
+    and every e in 0..graph.edges.size {
+      old_nodes[graph.edges[e].0] == original.tail(:edge(old_edges[e]))
+        and old_nodes[graph.edges[e].1] == original.head(:edge(old_edges[e]))
+    }
+}
+
+// A lifted piece can always be put in at its stand-in, and that gives back the graph. The rest's
+// nodes and edges come first, and then the piece's.
+pub proof fn putting_back_undoes_lifting(graph: FlowGraph, selection: [Int]) {
+  require selection.size <= Size.max_items()  // As is any list that code can pass to `lift`.
+  claim if lift(graph, selection) returns lifted {
+    not (put_in(lifted.rest.graph, lifted.stand_in, lifted.piece.graph) fails _)
+  }
+
+  claim if lift(graph, selection) returns lifted
+      and put_in(lifted.rest.graph, lifted.stand_in, lifted.piece.graph) returns placed {
+    is_renumbered(
+      placed.graph,
+      graph,
+      lifted.rest.old_nodes + lifted.piece.old_nodes,
+      lifted.rest.old_edges + lifted.piece.old_edges,
+    )
+  }
+
+  if lift(graph, selection) returns lifted { lifted_goes_back(graph, selection, lifted) }
+}

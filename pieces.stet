@@ -66,6 +66,11 @@ pub spec fn Portion.is_rest_of(self, whole: FlowGraph, selection: [Int]) -> Bool
     and @is_copied_from(whole, whole.start, whole.end)
 }
 
+pub spec fn Lifted.adds_up_to(self, whole: FlowGraph) -> Bool {
+  @rest.old_nodes.size + @piece.old_nodes.size == whole.node_count
+    and @rest.old_edges.size + @piece.old_edges.size == whole.edges.size
+}
+
 // A selection has more than one way in, or more than one way out.
 pub data LiftError { boundary: Boundary }
 
@@ -90,6 +95,7 @@ pub fn lift(graph: FlowGraph, selection: [Int]) -> Lifted
     graph.is_selection(selection) and graph.is_boundary(error.boundary, selection)
   }
 
+  claim if succeeds { result.adds_up_to(graph) }
   claim if succeeds { result.piece.is_piece_of(graph, selection) }
   claim if succeeds {
     result.rest.is_rest_of(graph, selection) and result.stand_in == result.rest.old_nodes.size
@@ -119,7 +125,7 @@ fn cut_out(graph: FlowGraph, selection: [Int], entry: Link, exit: Link) -> Lifte
   proved require graph.is_only_way_in(entry, selection), graph.is_only_way_out(exit, selection)
   claim never panics except [flow.network_has_wrong_size]
   claim result.piece.is_piece_of(graph, selection), result.rest.is_rest_of(graph, selection)
-  claim result.stand_in == result.rest.old_nodes.size
+  claim result.stand_in == result.rest.old_nodes.size, result.adds_up_to(graph)
 
   var is_selected = List.filled(graph.node_count, false)
   for at, node in selection {

@@ -173,3 +173,97 @@ proof fn closed_set_of_placed(
     set.has(at) == inner.has(at - host.node_count + 1)
   }
 }
+
+proof fn parts_have_each_once(one: [Int], other: [Int], count: Int) {
+  require is_rising(one), is_rising(other), one.size + other.size == count
+  require every number: Int {
+    (one.has(number) or other.has(number)) == (0 <= number < count)
+  }
+
+  require every number in one { not other.has(number) }
+  claim has_each_once(one + other, count)
+}
+
+proof fn portions_make_the_whole(
+  graph: FlowGraph,
+  selection: [Int],
+  piece: Portion,
+  rest: Portion,
+  placed: Placed,
+  entry: Link,
+  exit: Link,
+) {
+  require graph.is_selection(selection),
+    piece.is_piece_of(graph, selection),
+    rest.is_rest_of(graph, selection)
+  require graph.is_only_way_in(entry, selection), graph.is_only_way_out(exit, selection)
+  require rest.old_nodes.size + piece.old_nodes.size == graph.node_count
+  require rest.old_edges.size + piece.old_edges.size == graph.edges.size
+  require placed.is_made_of(rest.graph, rest.old_nodes.size, piece.graph)
+
+  old_nodes = rest.old_nodes + piece.old_nodes
+  old_edges = rest.old_edges + piece.old_edges
+  claim is_renumbered(placed.graph, graph, old_nodes, old_edges)
+
+  parts_have_each_once(rest.old_nodes, piece.old_nodes, graph.node_count)
+  parts_have_each_once(rest.old_edges, piece.old_edges, graph.edges.size)
+  prove piece.is_copied_from(graph, graph.head(entry), graph.tail(exit))
+
+  // The stand-in is the rest's last node, so the piece's nodes follow the others in order.
+  prove every at in 0..piece.graph.node_count {
+    old_nodes[placed.new_nodes[at]] == piece.old_nodes[at]
+  }
+
+  prove old_nodes[placed.new_nodes[piece.graph.start]] == graph.head(entry)
+  prove old_nodes[placed.new_nodes[piece.graph.end]] == graph.tail(exit)
+  prove if selection.has(graph.start) { graph.enters(:closing, selection) and entry == :closing }
+  prove if selection.has(graph.end) { graph.leaves(:closing, selection) and exit == :closing }
+  prove old_nodes[placed.graph.start] == graph.start
+  prove old_nodes[placed.graph.end] == graph.end
+  prove every e in 0..placed.graph.edges.size {
+    old_nodes[placed.graph.edges[e].0] == graph.tail(:edge(old_edges[e]))
+      and old_nodes[placed.graph.edges[e].1] == graph.head(:edge(old_edges[e]))
+  } by {
+    if e < rest.old_edges.size {
+      link = Link.edge(rest.old_edges[e])
+      prove not is_between(graph, rest.old_edges[e], selection)
+      prove if selection.has(graph.head(link)) { graph.enters(link, selection) and link == entry }
+      prove if selection.has(graph.tail(link)) { graph.leaves(link, selection) and link == exit }
+    } else {
+      at = e - rest.old_edges.size
+      prove is_between(graph, piece.old_edges[at], selection)
+      prove placed.graph.edges[rest.graph.edges.size + at].0
+        == placed.new_nodes[piece.graph.edges[at].0]
+      prove placed.graph.edges[rest.graph.edges.size + at].1
+        == placed.new_nodes[piece.graph.edges[at].1]
+    }
+  }
+}
+
+proof fn lifted_goes_back(graph: FlowGraph, selection: [Int], lifted: Lifted) {
+  require graph.is_selection(selection),
+    lifted.adds_up_to(graph),
+    lifted.stand_in == lifted.rest.old_nodes.size
+  require lifted.piece.is_piece_of(graph, selection), lifted.rest.is_rest_of(graph, selection)
+
+  old_nodes = lifted.rest.old_nodes + lifted.piece.old_nodes
+  old_edges = lifted.rest.old_edges + lifted.piece.old_edges
+  claim lifted.rest.graph.has_node(lifted.stand_in)
+  claim lifted.rest.graph.node_count + lifted.piece.graph.node_count - 1 == graph.node_count
+  claim lifted.rest.graph.edges.size + lifted.piece.graph.edges.size == graph.edges.size
+  claim every placed: Placed {
+    if placed.is_made_of(lifted.rest.graph, lifted.stand_in, lifted.piece.graph) {
+      is_renumbered(placed.graph, graph, old_nodes, old_edges)
+    }
+  } by {
+    prove every entry: Link {
+      every exit: Link {
+        if graph.is_only_way_in(entry, selection) and graph.is_only_way_out(exit, selection) {
+          is_renumbered(placed.graph, graph, old_nodes, old_edges)
+        }
+      }
+    } by {
+      portions_make_the_whole(graph, selection, lifted.piece, lifted.rest, placed, entry, exit)
+    }
+  }
+}
