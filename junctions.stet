@@ -98,6 +98,30 @@ pub spec fn Joined.is_made_of(self, original: FlowGraph, selection: [Int]) -> Bo
     }
 }
 
+// Whether a graph is the original once its new nodes are skipped over. Each of those has one edge
+// out, which is new too and leads to an old node.
+pub spec fn only_adds_junctions(graph: FlowGraph, original: FlowGraph) -> Bool {
+  added = graph.node_count - original.node_count
+  added >= 0
+    and graph.edges.size == original.edges.size + added
+    and (every at in 0..added {
+      graph.edges[original.edges.size + at].0 == original.node_count + at
+        and original.has_node(graph.edges[original.edges.size + at].1)
+    })
+    and past_junction(graph, original, graph.start) == original.start
+    and graph.end == original.end
+    and every e in 0..original.edges.size {
+      graph.edges[e].0 == original.edges[e].0
+        and past_junction(graph, original, graph.edges[e].1) == original.edges[e].1
+    }
+}
+
+// Where a junction leads. An old node stands for itself.
+pub spec fn past_junction(graph: FlowGraph, original: FlowGraph, node: Int) -> Int {
+  e = original.edges.size + node - original.node_count
+  if node >= original.node_count and e < graph.edges.size { graph.edges[e].1 } else { node }
+}
+
 // Gathers a selection's ways in at a new node outside it, and its ways out at a new node that joins
 // it. A side with one way gets none. New nodes and edges follow the old ones, the way in's first.
 pub fn add_junctions(graph: FlowGraph, selection: [Int]) -> Joined
@@ -124,6 +148,15 @@ pub fn add_junctions(graph: FlowGraph, selection: [Int]) -> Joined
   claim if fails JunctionError.too_large { is_too_large }
   claim if succeeds { result.is_made_of(graph, selection) }
 
+  // No route is added or lost, and `lift` takes what comes back.
+  claim if succeeds {
+    only_adds_junctions(result.graph, graph) and result.graph.is_all_on_routes()
+  }
+
+  claim if succeeds {
+    result.graph.is_selection(result.selection) and result.graph.is_liftable(result.selection)
+  }
+
   strays = graph.strays()
   if not strays.is_empty() { fail strays }
   graph.check_selection(selection)
@@ -138,7 +171,14 @@ pub fn add_junctions(graph: FlowGraph, selection: [Int]) -> Joined
     fail JunctionError.too_large
   }
 
-  with_junctions(graph, selection, boundary, graph.node_count + added)
+  joined = with_junctions(graph, selection, boundary, graph.node_count + added)
+  proof {
+    junctions_keep_routes(graph, selection, joined)
+    joined_has_no_strays(graph, selection, joined)
+    joined_can_be_lifted(graph, selection, joined)
+  }
+
+  joined
 }
 
 fn can_gather(graph: FlowGraph, boundary: Boundary, selection: ProofOnly<List<Int>>) -> Bool {

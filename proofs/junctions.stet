@@ -16,3 +16,138 @@ proof fn boundary_says_if_several(graph: FlowGraph, boundary: Boundary, selectio
       graph.leaves(boundary.ways_out[1], selection)
   }
 }
+
+proof fn junctions_keep_routes(graph: FlowGraph, selection: [Int], joined: Joined) {
+  require joined.is_made_of(graph, selection)
+  claim only_adds_junctions(joined.graph, graph)
+
+  unfold has_several_ways_in(graph, selection)
+  unfold has_several_ways_out(graph, selection)
+  prove graph.enters(:closing, selection) == selection.has(graph.start)
+}
+
+proof fn joined_has_no_strays(graph: FlowGraph, selection: [Int], joined: Joined) {
+  require graph.is_all_on_routes(), ways_meet(graph, selection), joined.is_made_of(graph, selection)
+  claim joined.graph.is_all_on_routes()
+
+  junctions_keep_routes(graph, selection, joined)
+  prove every set: NodeSet {
+    if joined.graph.is_closed(set) { is_all_or_nothing(joined.graph, set) }
+  } by {
+    closed_set_skips_junctions(joined.graph, graph, set)
+    closed_set_is_all_or_nothing(graph, set)
+    junctions_are_reached(graph, selection, joined)
+    prove every node in graph.node_count..joined.graph.node_count {
+      set.has(node) == set.has(graph.start)
+    }
+  }
+
+  flow.has_no_strays(joined.graph)
+}
+
+proof fn closed_set_skips_junctions(graph: FlowGraph, original: FlowGraph, set: NodeSet) {
+  require only_adds_junctions(graph, original), graph.is_closed(set)
+  claim every node in 0..graph.node_count {
+    original.has_node(past_junction(graph, original, node))
+      and if set.has(node) { set.has(past_junction(graph, original, node)) }
+  } by {
+    if node >= original.node_count {
+      prove graph.edges[original.edges.size + (node - original.node_count)].0 == node
+    }
+  }
+
+  claim original.is_closed(set)
+}
+
+// Each junction is the start, or has an edge in from an old node.
+proof fn junctions_are_reached(graph: FlowGraph, selection: [Int], joined: Joined) {
+  require ways_meet(graph, selection), joined.is_made_of(graph, selection)
+  claim every node in graph.node_count..joined.graph.node_count {
+    any e in 0..graph.edges.size {
+      joined.graph.edges[e].1 == node and graph.has_node(joined.graph.edges[e].0)
+    }
+  }
+
+  unfold has_several_ways_in(graph, selection)
+  unfold has_several_ways_out(graph, selection)
+}
+
+// With no strays, every selection has a way in and a way out.
+proof fn selection_has_ways(graph: FlowGraph, selection: [Int]) {
+  require graph.is_all_on_routes(), graph.is_selection(selection)
+  claim any link: Link { graph.enters(link, selection) }
+  claim any link: Link { graph.leaves(link, selection) }
+
+  set = lifting.set_of(graph, selection)
+  prove set.has(selection[0])
+  if not graph.enters(:closing, selection)
+      and every e in 0..graph.edges.size { not graph.enters(:edge(e), selection) } {
+    flow.no_way_in(graph, set)
+  }
+
+  if not graph.leaves(:closing, selection)
+      and every e in 0..graph.edges.size { not graph.leaves(:edge(e), selection) } {
+    flow.no_way_out(graph, set)
+  }
+}
+
+proof fn joined_can_be_lifted(graph: FlowGraph, selection: [Int], joined: Joined) {
+  require graph.is_all_on_routes(), graph.is_selection(selection)
+  require ways_meet(graph, selection), joined.is_made_of(graph, selection)
+  claim joined.graph.is_selection(joined.selection), joined.graph.is_liftable(joined.selection)
+
+  prove joined.selection.has(selection[0])
+
+  selection_has_ways(graph, selection)
+  prove every entry: Link {
+    every exit: Link {
+      if graph.enters(entry, selection) and graph.leaves(exit, selection) {
+        joined.graph.is_liftable(joined.selection)
+      }
+    }
+  } by {
+    joined_has_one_way_in(graph, selection, joined, entry, exit)
+    joined_has_one_way_out(graph, selection, joined, entry, exit)
+  }
+}
+
+proof fn joined_has_one_way_in(
+  graph: FlowGraph,
+  selection: [Int],
+  joined: Joined,
+  entry: Link,
+  exit: Link,
+) {
+  require graph.is_selection(selection), joined.is_made_of(graph, selection)
+  require graph.enters(entry, selection), graph.leaves(exit, selection), ways_meet(graph, selection)
+  claim any link: Link { joined.graph.is_only_way_in(link, joined.selection) }
+
+  if has_several_ways_in(graph, selection) {
+    prove joined.graph.is_only_way_in(:edge(graph.edges.size), joined.selection)
+  } else {
+    unfold has_several_ways_in(graph, selection)
+    prove graph.is_only_way_in(entry, selection)
+    prove joined.graph.is_only_way_in(entry, joined.selection)
+  }
+}
+
+proof fn joined_has_one_way_out(
+  graph: FlowGraph,
+  selection: [Int],
+  joined: Joined,
+  entry: Link,
+  exit: Link,
+) {
+  require graph.is_selection(selection), joined.is_made_of(graph, selection)
+  require graph.enters(entry, selection), graph.leaves(exit, selection), ways_meet(graph, selection)
+  claim any link: Link { joined.graph.is_only_way_out(link, joined.selection) }
+
+  unfold has_several_ways_out(graph, selection)
+  if has_several_ways_out(graph, selection) {
+    prove not graph.leaves(:closing, selection)
+    prove joined.graph.is_only_way_out(:edge(joined.graph.edges.size - 1), joined.selection)
+  } else {
+    prove graph.is_only_way_out(exit, selection)
+    prove joined.graph.is_only_way_out(exit, joined.selection)
+  }
+}
