@@ -261,6 +261,7 @@ pub spec fn is_renumbered(
 // A lifted piece can always be put in at its stand-in, and that gives back the graph. The rest's
 // nodes and edges come first, and then the piece's.
 pub proof fn putting_back_undoes_lifting(graph: FlowGraph, selection: [Int]) {
+  require graph.is_selection(selection)
   require selection.size <= Size.max_items()  // As is any list that code can pass to `lift`.
   claim if lift(graph, selection) returns lifted {
     not (put_in(lifted.rest.graph, lifted.stand_in, lifted.piece.graph) fails _)

@@ -91,6 +91,33 @@ fn nodes_to_collapse(tree: Tree, selection: [Int]) -> List<Int> {
   tree.widen(selection)
 }
 
+fn piece_of(graph: FlowGraph, selection: [Int]) -> FlowGraph {
+  claim terminates
+  claim succeeds
+    == (graph.is_all_on_routes() and graph.is_selection(selection) and graph.is_liftable(selection))
+  claim if succeeds { result.is_all_on_routes() }
+
+  regions.lift(graph, selection).piece.graph
+}
+
+fn inside_itself(graph: FlowGraph) -> FlowGraph {
+  claim terminates
+  claim if succeeds {
+    result.is_all_on_routes() and result.node_count == 2 * graph.node_count - 1
+  }
+
+  regions.put_in(graph, graph.start, graph).graph
+}
+
+// Once a selection has its junctions, the lift can't be refused.
+fn piece_with_junctions(graph: FlowGraph, selection: [Int]) -> FlowGraph? {
+  claim terminates
+  claim succeeds
+
+  joined = regions.add_junctions(graph, selection) catch _ { return none }
+  regions.lift(joined.graph, joined.selection).piece.graph
+}
+
 pub proof fn a_region_can_be_lifted(tree: Tree, id: Int) {
   require 0 <= id < tree.regions.size
   claim tree.graph.is_liftable(tree.nodes(id))
@@ -170,10 +197,21 @@ pub proof fn a_choice_has_no_self_loop(tree: Tree, id: Int, link: Link) {
   regions.a_sequence_or_choice_never_repeats(tree, id, [link])
 }
 
+pub proof fn putting_back_keeps_the_start(graph: FlowGraph, selection: [Int]) {
+  require graph.is_selection(selection), selection.size <= Size.max_items()
+  claim if regions.lift(graph, selection) returns lifted
+      and regions.put_in(lifted.rest.graph, lifted.stand_in, lifted.piece.graph) returns placed {
+    (lifted.rest.old_nodes + lifted.piece.old_nodes).get(placed.graph.start) == graph.start
+  }
+
+  regions.putting_back_undoes_lifting(graph, selection)
+}
+
 fn main() {
   graph = pair()
   tree = tree_of(graph)
   _ = (is_finished(graph), first_group(graph), kind_of_whole(tree), outermost_nodes(tree))
   _ = (kind_around(tree, [0]), nodes_around(tree, [0]), can_collapse(tree, [0]))
   _ = (ways_in(tree, [0]), nodes_to_collapse(tree, [0]))
+  _ = (piece_of(graph, [0]), inside_itself(graph), piece_with_junctions(graph, [0]))
 }
