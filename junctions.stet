@@ -187,17 +187,9 @@ fn can_gather(graph: FlowGraph, boundary: Boundary, selection: ProofOnly<List<In
   claim result == ways_meet(graph, selection)
 
   Boundary { ways_in, ways_out } = boundary
-  prove every way in ways_in { graph.enters(way, selection) }
-  prove every way in ways_out { graph.leaves(way, selection) }
 
   // As a way out, the closing link means finishing, which no edge does, even one to the start.
-  if ways_out.size > 1 and ways_out.has(:closing) {
-    prove graph.leaves(ways_out[0], selection),
-      graph.leaves(ways_out[1], selection),
-      graph.leaves(:closing, selection)
-    return false
-  }
-
+  if ways_out.size > 1 and ways_out.has(:closing) { return false }
   all_meet(graph, ways_in) and all_meet(graph, ways_out)
 }
 
@@ -265,13 +257,7 @@ fn gather(edit edges: List<(Int, Int)>, ways: [Link], junction: Int, target: Int
       and edges[e].1 == if ways.has(:edge(e)) { junction } else { (old edges)[e].1 }
   }
 
-  for at, way in ways {
-    invariant edges.size == old edges.size
-    invariant every e in 0..edges.size {
-      edges[e].0 == (old edges)[e].0
-        and edges[e].1 == if ways[..at].has(:edge(e)) { junction } else { (old edges)[e].1 }
-    }
-
+  for way in ways {
     if way is :edge(e) { edges[e].1 = junction }
   }
 

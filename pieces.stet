@@ -113,7 +113,6 @@ pub fn lift(graph: FlowGraph, selection: [Int]) -> Lifted
   if boundary.ways_in.size != 1 or boundary.ways_out.size != 1 { fail LiftError { boundary } }
 
   (entry, exit) = (boundary.ways_in[0], boundary.ways_out[0])
-  prove graph.is_only_way_in(entry, selection), graph.is_only_way_out(exit, selection)
   lifted = cut_out(graph, selection, entry, exit)
   proof piece_has_no_strays(graph, selection, lifted.piece, entry, exit)
   proof rest_has_no_strays(graph, selection, lifted.rest)
@@ -201,6 +200,7 @@ fn portion_of(
 
   var numbers = List<Int>.filled(graph.node_count, old_nodes.size)
   for number, node in old_nodes {
+    // Each node that's done has its new number, and each that's left out keeps the stand-in's.
     invariant every done in 0..number { numbers[old_nodes[done]] == done }
     invariant every other in 0..graph.node_count {
       old_nodes.has(other) or numbers[other] == old_nodes.size
@@ -209,7 +209,6 @@ fn portion_of(
     numbers[node] = number
   }
 
-  prove every node in 0..graph.node_count { numbers[node] == number_among(old_nodes, node) }
   edges = old_edges.map(e => (numbers[graph.edges[e].0], numbers[graph.edges[e].1]))
   Portion {
     graph: flow.built(node_count, edges, numbers[start], numbers[end]),

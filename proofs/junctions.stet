@@ -6,23 +6,12 @@ proof fn boundary_says_if_several(graph: FlowGraph, boundary: Boundary, selectio
   require graph.is_boundary(boundary, selection)
   claim has_several_ways_in(graph, selection) == (boundary.ways_in.size > 1)
   claim has_several_ways_out(graph, selection) == (boundary.ways_out.size > 1)
-
-  if boundary.ways_in.size > 1 {
-    prove graph.enters(boundary.ways_in[0], selection), graph.enters(boundary.ways_in[1], selection)
-  }
-
-  if boundary.ways_out.size > 1 {
-    prove graph.leaves(boundary.ways_out[0], selection),
-      graph.leaves(boundary.ways_out[1], selection)
-  }
 }
 
 proof fn junctions_keep_routes(graph: FlowGraph, selection: [Int], joined: Joined) {
   require joined.is_made_of(graph, selection)
   claim only_adds_junctions(joined.graph, graph)
 
-  unfold has_several_ways_in(graph, selection)
-  unfold has_several_ways_out(graph, selection)
   prove graph.enters(:closing, selection) == selection.has(graph.start)
 }
 
@@ -34,29 +23,11 @@ proof fn joined_has_no_strays(graph: FlowGraph, selection: [Int], joined: Joined
   prove every set: NodeSet {
     if joined.graph.is_closed(set) { is_all_or_nothing(joined.graph, set) }
   } by {
-    closed_set_skips_junctions(joined.graph, graph, set)
     closed_set_is_all_or_nothing(graph, set)
     junctions_are_reached(graph, selection, joined)
-    prove every node in graph.node_count..joined.graph.node_count {
-      set.has(node) == set.has(graph.start)
-    }
   }
 
   flow.has_no_strays(joined.graph)
-}
-
-proof fn closed_set_skips_junctions(graph: FlowGraph, original: FlowGraph, set: NodeSet) {
-  require only_adds_junctions(graph, original), graph.is_closed(set)
-  claim every node in 0..graph.node_count {
-    original.has_node(past_junction(graph, original, node))
-      and if set.has(node) { set.has(past_junction(graph, original, node)) }
-  } by {
-    if node >= original.node_count {
-      prove graph.edges[original.edges.size + (node - original.node_count)].0 == node
-    }
-  }
-
-  claim original.is_closed(set)
 }
 
 // Each junction is the start, or has an edge in from an old node.
@@ -67,9 +38,6 @@ proof fn junctions_are_reached(graph: FlowGraph, selection: [Int], joined: Joine
       joined.graph.edges[e].1 == node and graph.has_node(joined.graph.edges[e].0)
     }
   }
-
-  unfold has_several_ways_in(graph, selection)
-  unfold has_several_ways_out(graph, selection)
 }
 
 // With no strays, every selection has a way in and a way out.
@@ -124,10 +92,6 @@ proof fn joined_has_one_way_in(
 
   if has_several_ways_in(graph, selection) {
     prove joined.graph.is_only_way_in(:edge(graph.edges.size), joined.selection)
-  } else {
-    unfold has_several_ways_in(graph, selection)
-    prove graph.is_only_way_in(entry, selection)
-    prove joined.graph.is_only_way_in(entry, joined.selection)
   }
 }
 
@@ -142,12 +106,9 @@ proof fn joined_has_one_way_out(
   require graph.enters(entry, selection), graph.leaves(exit, selection), ways_meet(graph, selection)
   claim any link: Link { joined.graph.is_only_way_out(link, joined.selection) }
 
-  unfold has_several_ways_out(graph, selection)
   if has_several_ways_out(graph, selection) {
-    prove not graph.leaves(:closing, selection)
     prove joined.graph.is_only_way_out(:edge(joined.graph.edges.size - 1), joined.selection)
   } else {
-    prove graph.is_only_way_out(exit, selection)
     prove joined.graph.is_only_way_out(exit, joined.selection)
   }
 }

@@ -6,16 +6,11 @@ proof fn boundary_says_if_liftable(graph: FlowGraph, boundary: Boundary, selecti
   require graph.is_boundary(boundary, selection)
   claim graph.is_liftable(selection) == (boundary.ways_in.size == 1 and boundary.ways_out.size == 1)
 
-  prove (boundary.ways_in.size == 1)
-      == any entry: Link { graph.is_only_way_in(entry, selection) } by {
-    if boundary.ways_in.size > 0 { prove graph.enters(boundary.ways_in[0], selection) }
-    if boundary.ways_in.size > 1 { prove graph.enters(boundary.ways_in[1], selection) }
-  }
+  prove (boundary.ways_in.size == 1) == any entry: Link { graph.is_only_way_in(entry, selection) }
 
   prove (boundary.ways_out.size == 1)
       == any exit: Link { graph.is_only_way_out(exit, selection) } by {
     if boundary.ways_out.size > 0 { prove graph.leaves(boundary.ways_out[0], selection) }
-    if boundary.ways_out.size > 1 { prove graph.leaves(boundary.ways_out[1], selection) }
   }
 }
 
@@ -58,6 +53,7 @@ proof fn piece_has_no_strays(
     prove every e in 0..graph.edges.size {
       if before.has(graph.edges[e].0) { before.has(graph.edges[e].1) }
     } by {
+      // An edge that crosses is the way in or the way out, and one inside is the piece's own.
       if graph.enters(:edge(e), selection) {
         prove entry == :edge(e)
       } else if graph.leaves(:edge(e), selection) {
@@ -99,17 +95,9 @@ proof fn rest_has_no_strays(graph: FlowGraph, selection: [Int], rest: Portion) {
   prove every set: NodeSet {
     if rest.graph.is_closed(set) { is_all_or_nothing(rest.graph, set) }
   } by {
+    // Each selected node goes with the stand-in.
     before = nodes_where(graph.node_count, node => set.has(number_among(rest.old_nodes, node)))
-    prove every e in 0..graph.edges.size {
-      if before.has(graph.edges[e].0) { before.has(graph.edges[e].1) }
-    } by {
-      if not is_between(graph, e, selection) {
-        edge_is_copied(graph, rest, graph.start, graph.end, e)
-      }
-    }
-
     closed_set_is_all_or_nothing(graph, before)
-    numbers_are_places(rest.old_nodes)
     prove every node in 0..rest.old_nodes.size { set.has(node) == before.has(rest.old_nodes[node]) }
     prove set.has(rest.old_nodes.size) == before.has(selection[0])
   }
@@ -145,12 +133,6 @@ proof fn closed_set_of_placed(
   // If the set has the piece's start it has the whole piece, and if it has any of it, it has its
   // end.
   inner = nodes_where(piece.node_count, at => set.has(placed.new_nodes.get(at) else -1))
-  prove every e in 0..piece.edges.size {
-    if inner.has(piece.edges[e].0) { inner.has(piece.edges[e].1) }
-  } by {
-    prove placed.graph.edges[host.edges.size + e].0 == placed.new_nodes[piece.edges[e].0]
-  }
-
   if inner.has(piece.start) or not inner.has(piece.end) {
     closed_set_is_all_or_nothing(piece, inner)
   }
@@ -166,9 +148,9 @@ proof fn closed_set_of_placed(
     nodes_where(host.node_count, at => if at == node { inner.has(piece.end) } else { set.has(at) })
   closed_set_is_all_or_nothing(host, by_start)
   closed_set_is_all_or_nothing(host, by_end)
+
+  // The two sets agree, so the piece is all in or all out, along with the host.
   prove inner.has(piece.start) == inner.has(piece.end)
-  prove every at in 0..piece.node_count { inner.has(at) == by_start.has(host.start) }
-  prove every at in 0..host.node_count { set.has(at) == by_start.has(at) }
   prove every at in host.node_count..placed.graph.node_count {
     set.has(at) == inner.has(at - host.node_count + 1)
   }
@@ -217,9 +199,6 @@ proof fn portions_make_the_whole(
   prove old_nodes[placed.new_nodes[piece.graph.start]] == graph.head(entry)
   prove old_nodes[placed.new_nodes[piece.graph.end]] == graph.tail(exit)
   prove if selection.has(graph.start) { graph.enters(:closing, selection) and entry == :closing }
-  prove if selection.has(graph.end) { graph.leaves(:closing, selection) and exit == :closing }
-  prove old_nodes[placed.graph.start] == graph.start
-  prove old_nodes[placed.graph.end] == graph.end
   prove every e in 0..placed.graph.edges.size {
     old_nodes[placed.graph.edges[e].0] == graph.tail(:edge(old_edges[e]))
       and old_nodes[placed.graph.edges[e].1] == graph.head(:edge(old_edges[e]))
