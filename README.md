@@ -1,8 +1,9 @@
 # regions
 
 A Stet package that finds the nested parts of a flow graph that have one way in and one way out, and
-says whether a selection can be lifted out whole. It's for workflow editors and compilers, which need
-to know what they can collapse, move or reuse.
+says whether a selection can be lifted out whole. It also lifts pieces out, puts them in, and adds
+the junctions that let them be lifted. It's for workflow editors and compilers, which need to
+collapse, move or reuse parts of a graph.
 
 Add it with `stet add PATH/TO/THIS/FOLDER flow/regions`. Then:
 
@@ -22,7 +23,8 @@ fn main() {
 }
 ```
 
-[demo/main.stet](demo/main.stet) outlines a shop's workflow whose steps have names. Build it with
+[demo/main.stet](demo/main.stet) outlines a shop's workflow whose steps have names, and then gives
+a piece of it a junction, lifts it and uses it twice. Build it with
 `stet build demo/main.stet -o tmp/demo`, and run `tmp/demo`.
 
 ## The calls
@@ -64,10 +66,65 @@ A region's label describes its own nodes, with each child taken as a plain edge.
 million nodes took from under a second for a plain row to about five for a random tangle. A question
 about a selection only looks at its nodes, their edges and the regions above them.
 
+Memory follows `node_count` as well as the edges, even if most nodes have none, and a report of
+strays lists them all. Twenty million nodes and one edge can take a gigabyte. So number your nodes
+without gaps, and set a limit of your own on a count that you don't trust.
+
+## Editing a graph
+
+Each of these makes new graphs, leaves its inputs alone, and takes close to linear time. None needs a
+`Tree`. In our runs, each took a fraction of a second on half a million nodes.
+
+```stet
+// Two choices in a row share node 3, so the first needs a junction before it can be lifted.
+edges = [(0, 1), (0, 2), (1, 3), (2, 3), (3, 4), (3, 5), (4, 6), (5, 6)]
+graph = FlowGraph.new(node_count: 7, edges: edges, start: 0, end: 6)
+
+joined = regions.add_junctions(graph, [0, 1, 2])
+lifted = regions.lift(joined.graph, joined.selection)
+Console.print("{lifted.piece.old_nodes}")  // [0, 1, 2, 7]
+
+placed = regions.put_in(lifted.rest.graph, lifted.stand_in, lifted.piece.graph)
+Console.print("{placed.new_nodes}")  // [4, 5, 6, 7]
+```
+
+**`lift(graph, selection)`** gives a `piece` and the `rest`. Each has a `graph` whose nodes and edges
+are numbered from 0 in their old order, and their old numbers in `old_nodes` and `old_edges`.
+- The piece has the selected nodes and the edges between them. It starts where the way in arrives,
+  and ends where the way out leaves.
+- The rest has the other nodes and edges. Its last node, the `stand_in`, takes the selection's place
+  on those edges, and as the start or the end. It's new, so it isn't in `old_nodes`.
+
+**`put_in(host, node, piece)`** replaces a node with any graph, even the host. It gives the new
+`graph`, and the new number of each of the piece's nodes in `new_nodes`.
+- Edges that arrived at the node arrive at the piece's start, and those that left it leave the
+  piece's end, so a self-loop repeats the whole piece. If the node was the start, the piece's start
+  is now, and likewise for the end.
+- The piece's node 0 takes the replaced node's number. Its other nodes and its edges follow the
+  host's in order, so the host's numbers never change.
+
+**`add_junctions(graph, selection)`** gives a new `graph`, and a `selection` in rising order that can
+be lifted from it. A junction is a new node that does nothing, with one edge out.
+- Several ways in go instead to a junction outside the selection, which leads to their old target.
+  If the closing link is among them, the junction becomes the start.
+- Several ways out go instead to a junction that joins the selection, and leads to their old target.
+- A side with one way gets none. Old nodes and edges keep their numbers, and new ones follow, the way
+  in's first.
+
+A call fails with the first of these that applies.
+
+| What's wrong | `lift` | `add_junctions` | `put_in`, as a `PutError` |
+|-|-|-|-|
+| There are strays. | `Strays` | `Strays` | `:host_has_strays(strays)`, or else `:piece_has_strays(strays)` |
+| The selection is empty, or a node is unknown. | `SelectionError` | `SelectionError` | `:unknown_node(node)` |
+| `can_lift` would say no. | `LiftError { boundary }` | | |
+| The ways in arrive at more than one node, or the ways out do. Finishing counts as a node of its own, so a selection that holds the end may have no edge out. | | `JunctionError.ways_dont_meet(boundary)` | |
+| The result would have 2^30 nodes or edges, or more. | | `JunctionError.too_large` | `:too_large` |
+
 ## How sure it is
 
-**Proved,** for every graph. The claims are in regions.stet, flow.stet and laws.stet, and the lemmas
-behind them are in proofs/.
+**Proved,** for every graph. The claims are in regions.stet, flow.stet, pieces.stet, junctions.stet
+and laws.stet, and the lemmas behind them are in proofs/.
 - A node is reported as unreachable exactly when no route leads to it from the start, and as a dead
   end exactly when none leads from it to the end. `analyze` and `cycle_groups` fail exactly when there
   is such a node.
@@ -97,14 +154,24 @@ behind them are in proofs/.
   never panic. The last four fail exactly when the selection is empty or names an unknown node.
   `nodes`, `own_nodes` and `holds` never panic when they're given a region and a node that exist.
 - A `GraphError` or a `SelectionError` names something that really is wrong with what you gave.
+- `lift`, `put_in` and `add_junctions` always end, and fail exactly when the table of failures has a
+  row that applies. Strays come first, the host's before the piece's. Each error names something
+  that really is wrong, and lists just the strays, or just the ways in and out.
+- When they succeed, every node, edge, start, end and list of numbers is as "Editing a graph" says.
+- A lifted piece is never refused at its stand-in, and putting it there gives back the graph. Each
+  node and edge is there once, under the old numbers of the rest and then those of the piece.
+- Each junction has one edge out, and skipping over them gives the old graph. The selection that
+  `add_junctions` returns can be lifted.
+- No graph from `lift`, `put_in` or `add_junctions` has a stray.
 
 The proofs take the claims of std and of the `graph` library as given, since those are proved
 separately, and suppose that memory and time don't run out. `stet add` still counts this package's
 guards, loops and `panic` calls, because it doesn't read the claims that rule them out.
 
 **Checked on every call** of `FlowGraph.new`: that the `graph` library stored as many edges as it was
-given, which it doesn't claim. It's proved that `new` can panic in no other way. `analyze` also audits
-each tree's ways in and out and its nesting, though it's proved that every tree passes.
+given, which it doesn't claim. The three edits make their graphs with `new`, and it's proved that
+neither it nor they can panic in any other way. `analyze` also audits each tree's ways in and out and
+its nesting, though it's proved that every tree passes.
 
 **Only tested,** against slow models on thousands of graphs:
 - That series-parallel means what the table of labels says, which is that nested branches and such
@@ -112,6 +179,6 @@ each tree's ways in and out and its nesting, though it's proved that every tree 
 - The order of the links in a group or a boundary, of the strays, of `regions`, of `nodes`, and of
   the children of anything but a sequence.
 
-Nothing is proved about time or memory. test/large.stet runs very deep, wide and tangled graphs
-through the built package, and test/importer.sh proves a program that adds it and relies on its
-claims.
+Which error an edit gives when several apply is only proved for strays. Nothing is proved about time
+or memory. test/large.stet runs very deep, wide and tangled graphs through the built package, and
+test/importer.sh proves a program that adds it and relies on its claims.

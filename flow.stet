@@ -39,7 +39,8 @@ GraphError is Shown {
   }
 }
 
-// Makes a graph of the nodes `0..node_count`. Each edge is a pair, (source, target).
+// Makes a graph of the nodes `0..node_count`. Each edge is a pair, (source, target). Memory
+// follows `node_count`, even if few of the nodes have edges.
 pub fn FlowGraph.new(node_count: Int, edges: [(Int, Int)], start: Int, end: Int) -> FlowGraph
     fails GraphError {
   claim never panics except [network_has_wrong_size]
