@@ -1,7 +1,10 @@
 # Notes
 
 ## Open questions
-None.
+- **Should a named junction be taken in when its edge is one of several ways in?** That only happens
+  when it's the end, and leads back into the selection, as node 1 does around [0] in 0→1 0→1 1→0.
+  Taking it in would hide that way in. But the ways in are to be treated as before, and it's to keep
+  its edges, so it isn't taken, and both sides get a new junction.
 
 ## Rules that must always hold
 1. Each region has exactly one edge in and one edge out.
@@ -19,6 +22,11 @@ None.
 9. Junctions never add or lose a route: skip over them and it's my old graph. The selection that I
    get back can always be lifted.
 10. No graph that I get from lifting, putting in or adding junctions has a stray.
+11. With no junctions named, every answer is the one that `add_junctions` gives.
+12. Unless a name is refused, naming junctions never stops a selection from being given them, and
+    never gives it more new nodes.
+13. If I ask again for the same nodes in the graph that I got back, and name its new junctions too,
+    nothing is added.
 
 ## Other rules
 - A choice or a loop is only what nested branches and one-exit loops can draw. So a loop that's left
@@ -35,6 +43,10 @@ None.
 - A stray can be both unreachable and a dead end, and is then in both lists.
 - The report of strays lists them all, however many there are.
 - When several things are wrong with an edit, I'm told the first of these: strays (the host's before
-  the piece's), a bad selection or node, the ways in and out, and a result that's too large.
+  the piece's), a bad selection or node, the first bad name in my list of junctions, the ways in and
+  out, and a result that's too large.
 - Junctions can be added exactly when a selection's ways in all arrive at one node, and so do its
   ways out. Finishing is a destination of its own, even beside an edge that leads to the start.
+- A named junction serves exactly when the selection's several ways out arrive at it, and the
+  selection can be lifted with it once the ways in have been treated as usual (rule 9).
+- A named node's edges out include self-loops and each parallel edge, but not the closing link.
