@@ -109,3 +109,19 @@ test "junctions change no route, make no stray, and let the selection be lifted"
     }
   }
 }
+
+// This would no longer compile if `add_junctions` gained a way to fail.
+test "a caller who names no junctions can handle every failure without an else" {
+  graph = two_choices()
+  var reason = ""
+  _ = add_junctions(graph, [1, 2]) catch error {
+    reason = match error {
+      Strays(_) => "strays"
+      SelectionError(_) => "selection"
+      JunctionError(:ways_dont_meet(_)) => "ways"
+      JunctionError(:too_large) => "size"
+    }
+  }
+
+  expect reason == "ways"
+}
