@@ -164,9 +164,14 @@ pub fn Drawing.with_piece(self, node: Int, piece: Drawing) -> Drawing {
   whole
 }
 
+// The nodes that may be named as junctions.
+pub fn Drawing.nameable_nodes(self) -> List<Int> {
+  @nodes().filter(node => @edges.count(edge => edge.0 == node) <= 1)
+}
+
 // The drawing with junctions around a selection, and the new selection, or none if it can't have
-// them.
-pub fn Drawing.with_junctions(self, selection: [Int]) -> (Drawing, List<Int>)? {
+// them. A named junction is used for the ways out if the selection can then be lifted.
+pub fn Drawing.with_junctions(self, selection: [Int], named: [Int] = []) -> (Drawing, List<Int>)? {
   closing = @edges.size
   finishing = -1
   ways_in = @ways_in(selection)
@@ -179,6 +184,10 @@ pub fn Drawing.with_junctions(self, selection: [Int]) -> (Drawing, List<Int>)? {
   var joined = copy self, nodes = @nodes().filter(node => selection.has(node))
   for (ways, target, joins_selection) in [(ways_in, first, false), (ways_out, next, true)] {
     if ways.size == 1 { continue }
+    if joins_selection and named.has(target) and joined.has_one_way_in_and_out(nodes + [target]) {
+      return (joined, (nodes + [target]).sorted())
+    }
+
     junction = joined.node_count
     joined.node_count += 1
     joined.edges.push((junction, target))

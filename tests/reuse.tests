@@ -2,10 +2,21 @@ import regions {
   Boundary, FlowGraph, JunctionError, NamingError, SelectionError, Strays, add_junctions,
   add_or_reuse_junctions,
 }
-import ./samples { drawing_of, written }
+import ./samples { drawing_of, drawings, flow_of, selections, written }
 
 // Two choices in a row, with junction 7 between them.
 fn parted_choices() -> FlowGraph { written(8, "0>1 0>2 1>7 2>7 3>4 3>5 4>6 5>6 7>3", 0, 6) }
+
+fn expect_nothing_added(graph: FlowGraph, selection: [Int], junctions: [Int], expected: [Int]) {
+  joined = add_or_reuse_junctions(graph, selection, junctions)
+  expect drawing_of(joined.graph) == drawing_of(graph)
+  expect joined.selection == expected
+}
+
+test "a named junction is taken into the selection" {
+  selection = each<List<Int>>([0, 1, 2], [7, 2, 1, 0])
+  expect_nothing_added(parted_choices(), selection, [7], [0, 1, 2, 7])
+}
 
 test "a junction that isn't named gets another in front of it" {
   joined = add_or_reuse_junctions(parted_choices(), [0, 1, 2], each<List<Int>>([], [4, 6]))
@@ -13,6 +24,56 @@ test "a junction that isn't named gets another in front of it" {
     == drawing_of(written(9, "0>1 0>2 1>8 2>8 3>4 3>5 4>6 5>6 7>3 8>7", 0, 6))
   expect joined.selection == [0, 1, 2, 8]
   expect drawing_of(add_junctions(parted_choices(), [0, 1, 2]).graph) == drawing_of(joined.graph)
+}
+
+test "a junction is added where none serves, and reused the next time" {
+  joined = add_or_reuse_junctions(parted_choices(), [3, 4, 5], [7, 7])
+  expect drawing_of(joined.graph)
+    == drawing_of(written(9, "0>1 0>2 1>7 2>7 3>4 3>5 4>8 5>8 7>3 8>6", 0, 6))
+  expect joined.selection == [3, 4, 5, 8]
+  expect_nothing_added(joined.graph, [3, 4, 5], [8, 7], [3, 4, 5, 8])
+}
+
+test "the ways in still get a new junction when the ways out reuse one" {
+  joined = add_or_reuse_junctions(written(5, "0>1 0>1 1>2 1>3 2>3 3>4", 0, 4), [1, 2], [3])
+  expect drawing_of(joined.graph) == drawing_of(written(6, "0>5 0>5 1>2 1>3 2>3 3>4 5>1", 0, 4))
+  expect joined.selection == [1, 2, 3]
+}
+
+test "the junction that ends a lifted piece is reused" {
+  expect_nothing_added(written(4, "0>1 0>2 1>3 2>3", 0, 3), [0, 1, 2], [3], [0, 1, 2, 3])
+}
+
+test "a side with one way takes in no junction" {
+  expect_nothing_added(written(3, "0>1 1>2", 0, 2), [0], [1], [0])
+}
+
+test "a junction that another branch arrives at doesn't serve" {
+  joined = add_or_reuse_junctions(written(4, "0>1 1>2 1>2 0>2 2>3", 0, 3), [1], [2])
+  expect drawing_of(joined.graph) == drawing_of(written(5, "0>1 1>4 1>4 0>2 2>3 4>2", 0, 3))
+  expect joined.selection == [1, 4]
+}
+
+test "a junction that starts an outer loop doesn't serve" {
+  joined = add_or_reuse_junctions(written(3, "0>1 1>2 2>0 2>0", 0, 1), [2], [0])
+  expect drawing_of(joined.graph) == drawing_of(written(4, "0>1 1>2 2>3 2>3 3>0", 0, 1))
+  expect joined.selection == [2, 3]
+}
+
+test "a junction that both finishes and leads on doesn't serve" {
+  joined = add_or_reuse_junctions(written(3, "0>1 1>2 1>2 2>0", 0, 2), [1], [2])
+  expect drawing_of(joined.graph) == drawing_of(written(4, "0>1 1>3 1>3 2>0 3>2", 0, 2))
+  expect joined.selection == [1, 3]
+}
+
+test "a junction whose edge is one of several ways in doesn't serve" {
+  joined = add_or_reuse_junctions(written(2, "0>1 0>1 1>0", 0, 1), [0], [1])
+  expect drawing_of(joined.graph) == drawing_of(written(4, "0>3 0>3 1>2 2>0 3>1", 2, 1))
+  expect joined.selection == [0, 3]
+}
+
+test "a junction whose edge is the only way in can serve" {
+  expect_nothing_added(written(3, "0>1 1>2 2>1 2>1", 0, 1), [2], [1], [1, 2])
 }
 
 test "the first bad name in the list is refused" {
@@ -47,4 +108,45 @@ test "a bad name comes after strays and a bad selection, and before the ways in 
 
   boundary = Boundary { ways_in: [:edge(0), :edge(1)], ways_out: [:edge(2), :edge(3)] }
   expect add_or_reuse_junctions(graph, [1, 2], [7]) fails JunctionError.ways_dont_meet(boundary)
+}
+
+test "junctions are reused, added or refused as in the model" {
+  for drawing in drawings(100, 8) {
+    graph = flow_of(drawing)
+    nameable = drawing.nameable_nodes()
+    named = nameable.reversed() + nameable
+    for selection in selections(drawing) {
+      jumbled = selection.reversed() + selection
+      if drawing.with_junctions(selection, named) is some(expected) {
+        joined = add_or_reuse_junctions(graph, jumbled, named)
+        expect (drawing_of(joined.graph), joined.selection) == expected
+      } else {
+        expect add_or_reuse_junctions(graph, jumbled, named) fails JunctionError.ways_dont_meet(_)
+      }
+    }
+  }
+}
+
+test "naming junctions does no harm, and asking again adds nothing" {
+  for drawing in drawings(100, 8) {
+    graph = flow_of(drawing)
+    for selection in selections(drawing) {
+      plain = add_junctions(graph, selection) catch JunctionError.ways_dont_meet(_) { continue }
+      for named in [List<Int>(), drawing.nameable_nodes()] {
+        joined = add_or_reuse_junctions(graph, selection, named)
+        after = drawing_of(joined.graph)
+        if named.is_empty() {
+          expect after == drawing_of(plain.graph) and joined.selection == plain.selection
+        }
+
+        expect after.node_count <= plain.graph.node_count
+        expect after.without_nodes_from(drawing.node_count) == drawing
+        expect not after.has_strays()
+        expect after.has_one_way_in_and_out(joined.selection)
+
+        added = after.nodes().filter(node => node >= drawing.node_count)
+        expect_nothing_added(joined.graph, selection, named + added, joined.selection)
+      }
+    }
+  }
 }
