@@ -56,6 +56,23 @@ fn run_edits(name: Str, edges: [(Int, Int)], selection: [Int], junctions: Int) {
   check(doubled.node_count == 2 * size - 1 and doubled.strays().is_empty(), "graph inside itself")
 }
 
+// Names every node but the start, twice over, and then asks again in the graph that comes back.
+fn run_reuse(name: Str, edges: [(Int, Int)], selection: [Int], new_count: Int) {
+  graph = FlowGraph.new(size, edges, 0, last)
+  named = List.filled_by(2 * last, at => 1 + at / 2)
+  added = List.filled_by(new_count, at => size + at)
+  began = Clock.monotonic()
+  joined = regions.add_or_reuse_junctions(graph, selection, named)
+  again = regions.add_or_reuse_junctions(joined.graph, selection, named + added)
+  elapsed = Clock.monotonic() - began
+  Console.print("reusing in {name}: {edges.size} edges, {elapsed.ms()} ms")
+
+  check(joined.graph.node_count == size + new_count, "count of new junctions")
+  check(joined.selection.size == selection.size + 1, "count of selected nodes")
+  check(again.graph.edges == joined.graph.edges, "graph after asking again")
+  check(again.selection == joined.selection, "selection after asking again")
+}
+
 fn main() {
   check(run("a row", row(), :sequence).regions.size == size + 1, "count")
   check(run("a wide choice", fan(), :choice).regions.size == size - 1, "count")
@@ -81,6 +98,9 @@ fn main() {
   run_edits("retries from the start", row() + retries, [0], 1)
   run_edits("else-ifs with two ways in", row() + early_ends + [(0, 1)], all_but_end[..last - 1], 2)
   run_edits("random jumps", row() + jumps_anywhere(), all_but_end + [last], 0)
+
+  run_reuse("a wide choice", fan(), all_but_end, 0)
+  run_reuse("a wide choice whose end leads on", fan() + [(last, 0)], all_but_end, 2)
 
   strays = FlowGraph.new(size, row(), half, half).strays()
   check(strays.unreachable.size == half and strays.dead_ends.size == half - 1, "strays")
