@@ -14,11 +14,92 @@ NamingError is Shown {
   }
 }
 
+pub spec fn has_several_edges_out(graph: FlowGraph, node: Int) -> Bool {
+  opaque
+  any a in 0..graph.edges.size {
+    any b in 0..graph.edges.size {
+      a != b and graph.edges[a].0 == node and graph.edges[b].0 == node
+    }
+  }
+}
+
+pub spec fn can_be_named(graph: FlowGraph, node: Int) -> Bool {
+  graph.has_node(node) and not has_several_edges_out(graph, node)
+}
+
+// Whether an error gives the first node in a list that can't be named, and the reason.
+pub spec fn is_first_bad_name(graph: FlowGraph, error: NamingError, junctions: [Int]) -> Bool {
+  first = junctions.find_where(node => not can_be_named(graph, node)) else return false
+  match error {
+    :not_a_node(node) => node == junctions[first] and not graph.has_node(node)
+    :several_edges_out(node) => node == junctions[first] and has_several_edges_out(graph, node)
+  }
+}
+
+// Whether a selection's several ways out arrive at a node, and it can be lifted with that node once
+// its ways in have been treated as usual.
+pub spec fn serves(graph: FlowGraph, selection: [Int], node: Int) -> Bool {
+  opaque
+  wider = selection + [node]
+  ways_meet(graph, selection)
+    and has_several_ways_out(graph, selection)
+    and (any link: Link { graph.leaves(link, selection) and graph.head(link) == node })
+    and (any exit: Link { graph.is_only_way_out(exit, wider) })
+    and if has_several_ways_in(graph, selection) {
+      every link: Link { graph.enters(link, wider) == graph.enters(link, selection) }
+    } else {
+      any entry: Link { graph.is_only_way_in(entry, wider) }
+    }
+}
+
+// A selection, with the named junction that serves it if there is one.
+pub spec fn with_reused(graph: FlowGraph, selection: [Int], junctions: [Int]) -> [Int] {
+  at = junctions.find_where(node => serves(graph, selection, node)) else return selection
+  selection + [junctions[at]]
+}
+
 // Like `add_junctions`, given the nodes that are junctions already, in any order and with any
 // repeats. If one serves for the ways out, it joins the selection in place of a new one. This is a
 // call of its own so that callers who name none have no `NamingError` to handle.
 pub fn add_or_reuse_junctions(graph: FlowGraph, selection: [Int], junctions: [Int]) -> Joined
     fails Strays | SelectionError | NamingError | JunctionError {
+  spec has_good_names = every node in junctions { can_be_named(graph, node) }
+  spec nodes = with_reused(graph, selection, junctions)
+  spec is_too_large =
+    max(graph.node_count, graph.edges.size) + junction_count(graph, nodes) >= 1 << 30
+
+  claim never panics except [flow.network_has_wrong_size]
+  claim terminates
+  claim succeeds
+    == (graph.is_all_on_routes()
+      and graph.is_selection(selection)
+      and has_good_names
+      and ways_meet(graph, selection)
+      and not is_too_large)
+  claim (fails Strays(_)) == not graph.is_all_on_routes()
+  claim if fails Strays(found) { graph.are_strays(found) }
+  claim if fails SelectionError(error) { graph.is_fault_of(error, selection) }
+  claim (fails NamingError(_))
+    == (graph.is_all_on_routes() and graph.is_selection(selection) and not has_good_names)
+  claim if fails NamingError(error) { is_first_bad_name(graph, error, junctions) }
+  claim if fails JunctionError.ways_dont_meet(ways) {
+    graph.is_selection(selection)
+      and not ways_meet(graph, selection)
+      and graph.is_boundary(ways, selection)
+  }
+
+  claim if fails JunctionError.too_large { is_too_large }
+  claim if succeeds { result.is_made_of(graph, nodes) }
+
+  // No route is added or lost, and `lift` takes what comes back.
+  claim if succeeds {
+    only_adds_junctions(result.graph, graph) and result.graph.is_all_on_routes()
+  }
+
+  claim if succeeds {
+    result.graph.is_selection(result.selection) and result.graph.is_liftable(result.selection)
+  }
+
   strays = graph.strays()
   if not strays.is_empty() { fail strays }
   graph.check_selection(selection)
@@ -30,6 +111,10 @@ pub fn add_or_reuse_junctions(graph: FlowGraph, selection: [Int], junctions: [In
 }
 
 fn check_names(graph: FlowGraph, junctions: [Int]) fails NamingError {
+  claim never panics
+  claim succeeds == every node in junctions { can_be_named(graph, node) }
+  claim if fails NamingError(error) { is_first_bad_name(graph, error, junctions) }
+
   for node in junctions {
     if not 0 <= node < graph.node_count { fail :not_a_node(node) }
     if graph.edges_from(node).size > 1 { fail :several_edges_out(node) }
@@ -37,7 +122,14 @@ fn check_names(graph: FlowGraph, junctions: [Int]) fails NamingError {
 }
 
 fn junction_to_reuse(graph: FlowGraph, selection: [Int], junctions: [Int]) -> Int? {
+  proved require graph.is_selection(selection)
+  claim never panics
+  claim every node: Int {
+    (result == node) == (junctions.has(node) and serves(graph, selection, node))
+  }
+
   boundary = graph.boundary(selection)
+  proof boundary_says_if_several(graph, boundary, selection)
   if boundary.ways_out.size <= 1 or not can_gather(graph, boundary, proof_only(selection)) {
     return none
   }
@@ -48,11 +140,19 @@ fn junction_to_reuse(graph: FlowGraph, selection: [Int], junctions: [Int]) -> In
   // Taking it in has to leave one way out, and mustn't change what's done about the ways in. It
   // could bring ways in of its own, or hide one by leading back into the selection.
   wider = graph.boundary(selection + [junction])
+  proof boundary_says_if_only(graph, wider, selection + [junction])
   keeps_ways_in = if boundary.ways_in.size > 1 {
-    Set.of(wider.ways_in) == Set.of(boundary.ways_in)
+    are_same_ways(wider.ways_in, boundary.ways_in)
   } else {
     wider.ways_in.size == 1
   }
 
   if keeps_ways_in and wider.ways_out.size == 1 { junction } else { none }
+}
+
+fn are_same_ways(one: [Link], other: [Link]) -> Bool {
+  claim never panics
+  claim result == every link: Link { one.has(link) == other.has(link) }
+
+  Set.of(one) == Set.of(other)
 }
