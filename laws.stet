@@ -279,3 +279,65 @@ pub proof fn putting_back_undoes_lifting(graph: FlowGraph, selection: [Int]) {
 
   if lift(graph, selection) returns lifted { lifted_goes_back(graph, selection, lifted) }
 }
+
+// Whether two answers have the same graph, under the same numbers, and the same selection.
+pub spec fn Joined.is_same_as(self, other: Joined) -> Bool {
+  @graph.node_count == other.graph.node_count
+    and @graph.edges == other.graph.edges
+    and @graph.start == other.graph.start
+    and @graph.end == other.graph.end
+    and @selection == other.selection
+}
+
+pub proof fn naming_none_changes_nothing(graph: FlowGraph, selection: [Int]) {
+  require graph.is_selection(selection)
+  require selection.size <= Size.max_items()  // As is any list that code can pass.
+  claim if add_junctions(graph, selection) returns _ {
+    not (add_or_reuse_junctions(graph, selection, []) fails _)
+  }
+
+  claim if add_or_reuse_junctions(graph, selection, []) returns _ {
+    not (add_junctions(graph, selection) fails _)
+  }
+
+  claim if add_junctions(graph, selection) returns plain
+      and add_or_reuse_junctions(graph, selection, []) returns joined {
+    joined.is_same_as(plain)
+  }
+}
+
+// Whatever could be given junctions still can, and gets no more new nodes.
+pub proof fn naming_never_costs_more(graph: FlowGraph, selection: [Int], junctions: [Int]) {
+  require graph.is_selection(selection), every node in junctions { can_be_named(graph, node) }
+  require selection.size <= Size.max_items(), junctions.size <= Size.max_items()
+  claim if add_junctions(graph, selection) returns _ {
+    not (add_or_reuse_junctions(graph, selection, junctions) fails _)
+  }
+
+  claim if add_junctions(graph, selection) returns plain
+      and add_or_reuse_junctions(graph, selection, junctions) returns joined {
+    joined.graph.node_count <= plain.graph.node_count
+  }
+}
+
+// A named junction that serves joins the selection with the edges that it had, and only the ways in
+// can then need a new one.
+pub proof fn a_reused_junction_is_left_as_it_was(
+  graph: FlowGraph,
+  selection: [Int],
+  junctions: [Int],
+  junction: Int,
+) {
+  require graph.is_selection(selection), junctions.has(junction), serves(graph, selection, junction)
+  require selection.size <= Size.max_items(), junctions.size <= Size.max_items()
+  claim if add_or_reuse_junctions(graph, selection, junctions) returns joined {
+    joined.selection.has(junction)
+      and joined.graph.node_count
+        == graph.node_count + (if has_several_ways_in(graph, selection) { 1 } else { 0 })
+      and every e in 0..graph.edges.size {
+        if graph.edges[e].0 == junction or graph.edges[e].1 == junction {
+          joined.graph.edges[e] == graph.edges[e]
+        }
+      }
+  }
+}
