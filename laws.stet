@@ -341,3 +341,48 @@ pub proof fn a_reused_junction_is_left_as_it_was(
       }
   }
 }
+
+// Whether a list has just the junctions that were named before and the ones that were then added.
+pub spec fn names_new_ones_too(
+  named: [Int],
+  junctions: [Int],
+  graph: FlowGraph,
+  joined: Joined,
+) -> Bool {
+  every node: Int {
+    named.has(node) == (junctions.has(node) or graph.node_count <= node < joined.graph.node_count)
+  }
+}
+
+// Asking for the same nodes in the graph that came back, with its new junctions named too, gives
+// that answer again.
+pub proof fn asking_again_adds_nothing(
+  graph: FlowGraph,
+  selection: [Int],
+  junctions: [Int],
+  named: [Int],
+) {
+  require graph.is_selection(selection)
+  require selection.size <= Size.max_items(),
+    junctions.size <= Size.max_items(),
+    named.size <= Size.max_items()
+  claim if add_or_reuse_junctions(graph, selection, junctions) returns first
+      and names_new_ones_too(named, junctions, graph, first) {
+    not (add_or_reuse_junctions(first.graph, selection, named) fails _)
+  }
+
+  claim if add_or_reuse_junctions(graph, selection, junctions) returns first
+      and names_new_ones_too(named, junctions, graph, first)
+      and add_or_reuse_junctions(first.graph, selection, named) returns again {
+    again.is_same_as(first)
+  }
+
+  if add_or_reuse_junctions(graph, selection, junctions) returns first
+      and names_new_ones_too(named, junctions, graph, first) {
+    names_stay_good(graph, first, named)
+    joined_needs_no_more(graph, selection, junctions, first, named)
+    if add_or_reuse_junctions(first.graph, selection, named) returns again {
+      shape.rising_lists_agree(again.selection, first.selection)
+    }
+  }
+}

@@ -179,7 +179,7 @@ spec fn is_rising(nodes: [Int]) -> Bool {
   }
 }
 
-proof fn rising_lists_agree(one: [Int], other: [Int]) {
+pub proof fn rising_lists_agree(one: [Int], other: [Int]) {
   require is_rising(one), is_rising(other)
   require every node in one { other.has(node) }, every node in other { one.has(node) }
   claim one == other
