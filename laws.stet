@@ -328,7 +328,8 @@ pub proof fn a_reused_junction_is_left_as_it_was(
   junctions: [Int],
   junction: Int,
 ) {
-  require graph.is_selection(selection), junctions.has(junction), serves(graph, selection, junction)
+  require graph.is_selection(selection), every node in junctions { graph.has_node(node) }
+  require junctions.has(junction), serves(graph, selection, junction)
   require selection.size <= Size.max_items(), junctions.size <= Size.max_items()
   claim if add_or_reuse_junctions(graph, selection, junctions) returns joined {
     joined.selection.has(junction)
@@ -349,9 +350,11 @@ pub spec fn names_new_ones_too(
   graph: FlowGraph,
   joined: Joined,
 ) -> Bool {
-  every node: Int {
-    named.has(node) == (junctions.has(node) or graph.node_count <= node < joined.graph.node_count)
-  }
+  includes(named, junctions)
+    and (every node in graph.node_count..joined.graph.node_count { named.has(node) })
+    and every node in named {
+      junctions.has(node) or graph.node_count <= node < joined.graph.node_count
+    }
 }
 
 // Asking for the same nodes in the graph that came back, with its new junctions named too, gives
@@ -362,7 +365,7 @@ pub proof fn asking_again_adds_nothing(
   junctions: [Int],
   named: [Int],
 ) {
-  require graph.is_selection(selection)
+  require graph.is_selection(selection), every node in junctions { graph.has_node(node) }
   require selection.size <= Size.max_items(),
     junctions.size <= Size.max_items(),
     named.size <= Size.max_items()
@@ -379,7 +382,7 @@ pub proof fn asking_again_adds_nothing(
 
   if add_or_reuse_junctions(graph, selection, junctions) returns first
       and names_new_ones_too(named, junctions, graph, first) {
-    names_stay_good(graph, first, named)
+    names_stay_good(graph, junctions, first, named)
     joined_needs_no_more(graph, selection, junctions, first, named)
     if add_or_reuse_junctions(first.graph, selection, named) returns again {
       shape.rising_lists_agree(again.selection, first.selection)

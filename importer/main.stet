@@ -118,6 +118,14 @@ fn piece_with_junctions(graph: FlowGraph, selection: [Int]) -> FlowGraph? {
   regions.lift(joined.graph, joined.selection).piece.graph
 }
 
+fn piece_with_reuse(graph: FlowGraph, selection: [Int], junctions: [Int]) -> FlowGraph? {
+  claim terminates
+  claim succeeds
+
+  joined = regions.add_or_reuse_junctions(graph, selection, junctions) catch _ { return none }
+  regions.lift(joined.graph, joined.selection).piece.graph
+}
+
 pub proof fn a_region_can_be_lifted(tree: Tree, id: Int) {
   require 0 <= id < tree.regions.size
   claim tree.graph.is_liftable(tree.nodes(id))
@@ -207,6 +215,40 @@ pub proof fn putting_back_keeps_the_start(graph: FlowGraph, selection: [Int]) {
   regions.putting_back_undoes_lifting(graph, selection)
 }
 
+pub proof fn naming_none_keeps_the_selection(graph: FlowGraph, selection: [Int]) {
+  require graph.is_selection(selection), selection.size <= Size.max_items()
+  claim if regions.add_junctions(graph, selection) returns plain
+      and regions.add_or_reuse_junctions(graph, selection, []) returns joined {
+    joined.selection == plain.selection
+  }
+
+  regions.naming_none_changes_nothing(graph, selection)
+}
+
+pub proof fn reuse_saves_a_node(graph: FlowGraph, selection: [Int], junction: Int) {
+  require graph.is_selection(selection), selection.size <= Size.max_items()
+  require regions.can_be_named(graph, junction), regions.serves(graph, selection, junction)
+  claim if regions.add_junctions(graph, selection) returns plain
+      and regions.add_or_reuse_junctions(graph, selection, [junction]) returns joined {
+    joined.graph.node_count == plain.graph.node_count - 1
+  }
+
+  regions.naming_never_costs_more(graph, selection, [junction])
+  regions.a_reused_junction_is_left_as_it_was(graph, selection, [junction], junction)
+}
+
+pub proof fn junctions_dont_pile_up(graph: FlowGraph, selection: [Int], named: [Int]) {
+  require graph.is_selection(selection)
+  require selection.size <= Size.max_items(), named.size <= Size.max_items()
+  claim if regions.add_or_reuse_junctions(graph, selection, []) returns first
+      and regions.names_new_ones_too(named, [], graph, first)
+      and regions.add_or_reuse_junctions(first.graph, selection, named) returns again {
+    again.graph.node_count == first.graph.node_count
+  }
+
+  regions.asking_again_adds_nothing(graph, selection, [], named)
+}
+
 fn main() {
   graph = pair()
   tree = tree_of(graph)
@@ -214,4 +256,5 @@ fn main() {
   _ = (kind_around(tree, [0]), nodes_around(tree, [0]), can_collapse(tree, [0]))
   _ = (ways_in(tree, [0]), nodes_to_collapse(tree, [0]))
   _ = (piece_of(graph, [0]), inside_itself(graph), piece_with_junctions(graph, [0]))
+  _ = piece_with_reuse(graph, [0], [1])
 }

@@ -11,14 +11,28 @@ proof fn boundary_says_if_only(graph: FlowGraph, boundary: Boundary, nodes: [Int
   if boundary.ways_out.size == 1 { prove graph.is_only_way_out(boundary.ways_out[0], nodes) }
 }
 
-// An old node keeps its edges out, and a new one has just one.
-proof fn names_stay_good(graph: FlowGraph, joined: Joined, named: [Int]) {
+proof fn names_stay_good(graph: FlowGraph, junctions: [Int], joined: Joined, named: [Int]) {
+  require every node in junctions { can_be_named(graph, node) }
   require only_adds_junctions(joined.graph, graph)
-  require every node in named {
-    can_be_named(graph, node) or graph.node_count <= node < joined.graph.node_count
+  require names_new_ones_too(named, junctions, graph, joined)
+  claim every node in named { can_be_named(joined.graph, node) } by {
+    no_node_gains_a_branch(graph, joined.graph, node)
+  }
+}
+
+// An old node keeps its edges out, and a new one has just one.
+proof fn no_node_gains_a_branch(original: FlowGraph, graph: FlowGraph, node: Int) {
+  require only_adds_junctions(graph, original)
+  claim if has_several_edges_out(graph, node) {
+    original.has_node(node) and has_several_edges_out(original, node)
   }
 
-  claim every node in named { can_be_named(joined.graph, node) }
+  prove every e in original.edges.size..graph.edges.size {
+    graph.edges[e].0 == original.node_count + e - original.edges.size
+  } by {
+    at = e - original.edges.size
+    prove graph.edges[original.edges.size + at].0 == original.node_count + at
+  }
 }
 
 // In the graph that came back, the same nodes reuse whichever junction they gained.
