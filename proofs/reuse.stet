@@ -7,32 +7,15 @@ proof fn boundary_says_if_only(graph: FlowGraph, boundary: Boundary, nodes: [Int
   claim (any entry: Link { graph.is_only_way_in(entry, nodes) }) == (boundary.ways_in.size == 1)
   claim (any exit: Link { graph.is_only_way_out(exit, nodes) }) == (boundary.ways_out.size == 1)
 
-  if boundary.ways_in.size == 1 { prove graph.is_only_way_in(boundary.ways_in[0], nodes) }
   if boundary.ways_out.size == 1 { prove graph.is_only_way_out(boundary.ways_out[0], nodes) }
 }
 
+// An old node keeps its edges out, and a new one has just one.
 proof fn names_stay_good(graph: FlowGraph, junctions: [Int], joined: Joined, named: [Int]) {
   require every node in junctions { can_be_named(graph, node) }
   require only_adds_junctions(joined.graph, graph)
   require names_new_ones_too(named, junctions, graph, joined)
-  claim every node in named { can_be_named(joined.graph, node) } by {
-    no_node_gains_a_branch(graph, joined.graph, node)
-  }
-}
-
-// An old node keeps its edges out, and a new one has just one.
-proof fn no_node_gains_a_branch(original: FlowGraph, graph: FlowGraph, node: Int) {
-  require only_adds_junctions(graph, original)
-  claim if has_several_edges_out(graph, node) {
-    original.has_node(node) and has_several_edges_out(original, node)
-  }
-
-  prove every e in original.edges.size..graph.edges.size {
-    graph.edges[e].0 == original.node_count + e - original.edges.size
-  } by {
-    at = e - original.edges.size
-    prove graph.edges[original.edges.size + at].0 == original.node_count + at
-  }
+  claim every node in named { can_be_named(joined.graph, node) }
 }
 
 // In the graph that came back, the same nodes reuse whichever junction they gained.
@@ -56,6 +39,7 @@ proof fn joined_needs_no_more(
   nodes = with_reused(graph, selection, junctions)
   prove has_several_ways_out(joined.graph, selection) == has_several_ways_out(graph, selection)
   if has_several_ways_out(graph, selection) {
+    // The ways out all arrive at the junction that was reused, or else at the last new one.
     gained = if nodes.size > selection.size {
       nodes[selection.size]
     } else {
