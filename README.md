@@ -2,8 +2,8 @@
 
 A Stet package that finds the nested parts of a flow graph that have one way in and one way out, and
 says whether a selection can be lifted out whole. It also lifts pieces out, puts them in, and adds
-the junctions that let them be lifted. It's for workflow editors and compilers, which need to
-collapse, move or reuse parts of a graph.
+or reuses the junctions that let them be lifted. It's for workflow editors and compilers, which need
+to collapse, move or reuse parts of a graph.
 
 Add it with `stet add PATH/TO/THIS/FOLDER flow/regions`. Then:
 
@@ -111,20 +111,42 @@ be lifted from it. A junction is a new node that does nothing, with one edge out
 - A side with one way gets none. Old nodes and edges keep their numbers, and new ones follow, the way
   in's first.
 
+**`add_or_reuse_junctions(graph, selection, junctions)`** does the same, and keeps junctions from
+piling up when the same nodes are picked again. The package can't tell which nodes do nothing, so
+name the ones that are junctions already, in any order and with any repeats. Each may have one edge
+out or none.
+
+```stet
+// In the graph from above, node 7 is a junction, so nothing is added this time.
+again = regions.add_or_reuse_junctions(joined.graph, [0, 1, 2], junctions: [7])
+Console.print("{again.graph.node_count} {again.selection}")  // 8 [0, 1, 2, 7]
+```
+
+- If several ways out arrive at a named junction that serves, it joins the selection in place of a
+  new one, and keeps its number and its edges. Where none serves, a new one is added.
+- It serves if the selection with it has one way out, and the same ways in as before, or one way in
+  if there was only one. So one that ends a wider choice, with a branch that you left out, doesn't
+  serve, since the selection couldn't be lifted with it.
+- The ways in are treated as by `add_junctions`, and a side with one way gets nothing. A named node
+  that's selected is like any other.
+- Ask again for the same nodes in the graph that you got back, with its new junctions named too, and
+  nothing is added. The new ones are the nodes from the old `node_count` on.
+
 A call fails with the first of these that applies.
 
-| What's wrong | `lift` | `add_junctions` | `put_in`, as a `PutError` |
+| What's wrong | `lift` | `add_junctions`, `add_or_reuse_junctions` | `put_in`, as a `PutError` |
 |-|-|-|-|
 | There are strays. | `Strays` | `Strays` | `:host_has_strays(strays)`, or else `:piece_has_strays(strays)` |
 | The selection is empty, or a node is unknown. | `SelectionError` | `SelectionError` | `:unknown_node(node)` |
+| A named junction isn't a node, or has more than one edge out. The first in your list is reported. | | `NamingError.not_a_node(node)` or `NamingError.several_edges_out(node)`, only from `add_or_reuse_junctions` | |
 | `can_lift` would say no. | `LiftError { boundary }` | | |
 | The ways in arrive at more than one node, or the ways out do. Finishing counts as a node of its own, so a selection that holds the end may have no edge out. | | `JunctionError.ways_dont_meet(boundary)` | |
 | The result would have 2^30 nodes or edges, or more. | | `JunctionError.too_large` | `:too_large` |
 
 ## How sure it is
 
-**Proved,** for every graph. The claims are in regions.stet, flow.stet, pieces.stet, junctions.stet
-and laws.stet, and the lemmas behind them are in proofs/.
+**Proved,** for every graph. The claims are in regions.stet, flow.stet, pieces.stet, junctions.stet,
+reuse.stet and laws.stet, and the lemmas behind them are in proofs/.
 - A node is reported as unreachable exactly when no route leads to it from the start, and as a dead
   end exactly when none leads from it to the end. `analyze` and `cycle_groups` fail exactly when there
   is such a node.
@@ -154,31 +176,39 @@ and laws.stet, and the lemmas behind them are in proofs/.
   never panic. The last four fail exactly when the selection is empty or names an unknown node.
   `nodes`, `own_nodes` and `holds` never panic when they're given a region and a node that exist.
 - A `GraphError` or a `SelectionError` names something that really is wrong with what you gave.
-- `lift`, `put_in` and `add_junctions` always end, and fail exactly when the table of failures has a
-  row that applies. Strays come first, the host's before the piece's. Each error names something
-  that really is wrong, and lists just the strays, or just the ways in and out.
+- The four edits always end, and fail exactly when the table of failures has a row that applies.
+  Strays come first, the host's before the piece's. Each error names something that really is wrong,
+  and lists just the strays, or just the ways in and out.
+- A bad name is reported after a bad selection and before the ways in and out, and it's the first in
+  your list.
 - When they succeed, every node, edge, start, end and list of numbers is as "Editing a graph" says.
 - A lifted piece is never refused at its stand-in, and putting it there gives back the graph. Each
   node and edge is there once, under the old numbers of the rest and then those of the piece.
-- Each junction has one edge out, and skipping over them gives the old graph. The selection that
-  `add_junctions` returns can be lifted.
-- No graph from `lift`, `put_in` or `add_junctions` has a stray.
+- Each new junction has one edge out, and skipping over them gives the old graph. The selection that
+  comes back with them can be lifted, whether or not a junction was reused.
+- With no junctions named, `add_or_reuse_junctions` succeeds when `add_junctions` does, and only
+  then, with the same graph and selection. With good names it still succeeds, and adds no more nodes.
+- Asking again for the same nodes, with the new junctions named too, gives the same graph and
+  selection.
+- No graph from an edit has a stray.
 
 The proofs take the claims of std and of the `graph` library as given, since those are proved
 separately, and suppose that memory and time don't run out. `stet add` still counts this package's
 guards, loops and `panic` calls, because it doesn't read the claims that rule them out.
 
 **Checked on every call** of `FlowGraph.new`: that the `graph` library stored as many edges as it was
-given, which it doesn't claim. The three edits make their graphs with `new`, and it's proved that
+given, which it doesn't claim. The four edits make their graphs with `new`, and it's proved that
 neither it nor they can panic in any other way. `analyze` also audits each tree's ways in and out and
 its nesting, though it's proved that every tree passes.
 
 **Only tested,** against slow models on thousands of graphs:
 - That series-parallel means what the table of labels says, which is that nested branches and such
   loops can draw it. The model is compared on graphs of up to 30 nodes.
+- That a named junction is only passed over if the selection couldn't be lifted with it, once the
+  ways in have been treated as usual.
 - The order of the links in a group or a boundary, of the strays, of `regions`, of `nodes`, and of
   the children of anything but a sequence.
 
-Which error an edit gives when several apply is only proved for strays. Nothing is proved about time
-or memory. test/large.stet runs very deep, wide and tangled graphs through the built package, and
-test/importer.sh proves a program that adds it and relies on its claims.
+Which error an edit gives when several apply is only proved for strays and bad names. Nothing is
+proved about time or memory. test/large.stet runs very deep, wide and tangled graphs through the
+built package, and test/importer.sh proves a program that adds it and relies on its claims.

@@ -124,6 +124,7 @@ pub spec fn past_junction(graph: FlowGraph, original: FlowGraph, node: Int) -> I
 
 // Gathers a selection's ways in at a new node outside it, and its ways out at a new node that joins
 // it. A side with one way gets none. New nodes and edges follow the old ones, the way in's first.
+// To use a junction that's already there, call `add_or_reuse_junctions`.
 pub fn add_junctions(graph: FlowGraph, selection: [Int]) -> Joined
     fails Strays | SelectionError | JunctionError {
   spec is_too_large =
