@@ -147,68 +147,86 @@ A call fails with the first of these that applies.
 
 **Proved,** for every graph. The claims are in regions.stet, flow.stet, pieces.stet, junctions.stet,
 reuse.stet and laws.stet, and the lemmas behind them are in proofs/.
-- A node is reported as unreachable exactly when no route leads to it from the start, and as a dead
-  end exactly when none leads from it to the end. `analyze` and `cycle_groups` fail exactly when there
-  is such a node.
+
+Strays and cycles:
+- `strays` lists a node as unreachable exactly when no route leads to it from the start, and as a
+  dead end exactly when none leads from it to the end.
+- `analyze` and `cycle_groups` fail exactly when there's a stray. That their failure lists the right
+  nodes is only tested.
 - `cycle_groups` lists each link once, and two links share a group exactly when every cycle has both
   or neither. A cycle repeats no node, and may take the closing link.
+
+Regions:
 - Each region's entry and exit are its only ways in and out, and any two regions are nested or
   disjoint.
 - No region is missed. Any set of nodes with one way in and one way out is a region, or is some of a
   sequence's children that follow one another.
-- No region is extra. None is empty, no two have the same nodes, and none is just a part of a
-  sequence: a set with one way in and one way out is inside a region, or has all of it or none.
+- No region is extra. None is empty, no two have the same nodes, and none is just a run of a longer
+  sequence. If a region overlaps a set that can be lifted, one of the two holds the other.
 - The root has every node. A region's `children` are just the regions that have it as their `parent`.
   They're inside it and share no node, and `own_nodes` is the rest of it, in rising order.
+
+Labels:
 - A region with no nodes of its own is a sequence of two or more children, and each one's exit is the
   next one's entry.
-- Any other region has the label that fits its own nodes, with each child taken as an edge. It's a
-  sequence if that leaves no edges, and a tangle if it isn't series-parallel (as kinds.stet defines
-  that). Otherwise it's a choice if its nodes can be ordered so that every edge goes forward, and a
-  loop if they can't.
+- Any other region is labeled by its own nodes, with each child taken as an edge. It's a sequence if
+  that leaves no edges. Otherwise it's a tangle if it fails the test for being well nested, a loop
+  if it passes and has a way back, and a choice if it passes and has none. That the test (being
+  series-parallel, as kinds.stet defines it) matches the table of labels is only tested.
 - No cycle of edges inside a sequence or a choice passes through one of its own nodes.
+
+Selections:
 - `can_lift` says yes exactly when one link enters the selection and one leaves it, and `boundary`
   lists just the links that cross, once each.
 - The region from `enclosing` holds the whole selection, and is inside every other region that does.
 - What `widen` returns includes the selection, can be lifted and has no node twice. Any other set
   that includes the selection and can be lifted has all of its nodes.
-- `strays`, `cycle_groups`, `analyze`, `enclosing`, `can_lift`, `boundary` and `widen` always end, and
-  never panic. The last four fail exactly when the selection is empty or names an unknown node.
-  `nodes`, `own_nodes` and `holds` never panic when they're given a region and a node that exist.
-- A `GraphError` or a `SelectionError` names something that really is wrong with what you gave.
-- The four edits always end, and fail exactly when the table of failures has a row that applies.
-  Strays come first, the host's before the piece's. Each error names something that really is wrong,
-  and lists just the strays, or just the ways in and out.
-- A bad name is reported after a bad selection and before the ways in and out, and it's the first in
-  your list.
-- When they succeed, every node, edge, start, end and list of numbers is as "Editing a graph" says.
+- These four calls fail exactly when the selection is empty or names an unknown node.
+
+Edits:
+- When an edit succeeds, every node, edge, start, end and list of numbers is as "Editing a graph"
+  says, and no graph that it gives has a stray.
+- An edit fails exactly when a row in the table of failures applies. It reports the first such row,
+  though it isn't proved or tested that "too large" comes last.
+- Its error lists the right strays or the right ways in and out, or gives the first bad name.
 - A lifted piece is never refused at its stand-in, and putting it there gives back the graph. Each
-  node and edge is there once, under the old numbers of the rest and then those of the piece.
+  node and edge is there once, those of the rest first and then those of the piece.
 - Each new junction has one edge out, and skipping over them gives the old graph. The selection that
-  comes back with them can be lifted, whether or not a junction was reused.
-- With no junctions named, `add_or_reuse_junctions` succeeds when `add_junctions` does, and only
-  then, with the same graph and selection. With good names it still succeeds, and adds no more nodes.
-- Asking again for the same nodes, with the new junctions named too, gives the same graph and
-  selection.
-- No graph from an edit has a stray.
+  comes back can be lifted, whether or not a junction was reused.
+- With no junctions named, `add_or_reuse_junctions` succeeds exactly when `add_junctions` does, with
+  the same graph and selection.
+- Unless a name is refused, it succeeds whenever `add_junctions` does, and adds no more nodes than
+  that would.
+- Asking again for the same nodes in the graph that came back, with the new junctions named too,
+  gives the same graph and selection.
 
-The proofs take the claims of std and of the `graph` library as given, since those are proved
-separately, and suppose that memory and time don't run out. `stet add` still counts this package's
-guards, loops and `panic` calls, because it doesn't read the claims that rule them out.
+Errors and panics:
+- A `GraphError`, a `SelectionError` or an edit's error names something that really is wrong with
+  what you gave.
+- `strays`, `cycle_groups`, `analyze` and the four calls about a selection always end, and never
+  panic. `nodes`, `own_nodes` and `holds` never panic when they're given a region and a node that
+  exist.
+- `FlowGraph.new` and the four edits always end, and can only panic if the count of edges that's
+  checked below is wrong.
 
-**Checked on every call** of `FlowGraph.new`: that the `graph` library stored as many edges as it was
-given, which it doesn't claim. The four edits make their graphs with `new`, and it's proved that
-neither it nor they can panic in any other way. `analyze` also audits each tree's ways in and out and
-its nesting, though it's proved that every tree passes.
+The proofs rely on the claims of std and of the `graph` library, which are proved separately, and
+suppose that memory and time don't run out. `stet add` still warns of this package's guards, loops
+and `panic` calls, because it doesn't read the claims that rule them out.
 
-**Only tested,** against slow models on thousands of graphs:
-- That series-parallel means what the table of labels says, which is that nested branches and such
-  loops can draw it. The model is compared on graphs of up to 30 nodes.
+**Checked on every call** that makes a graph: that the `graph` library stored as many edges as it was
+given, since it doesn't claim so. `analyze` also checks each tree's nesting and its ways in and out,
+but it's proved that every tree passes.
+
+**Only tested:**
+- That `analyze` and `cycle_groups` list the right strays when they fail, on one example each. They
+  pass on the answer of `strays`.
+- That the test for being well nested passes just what nested branches and one-exit loops can draw.
+  It's compared with a slow model on thousands of graphs of up to 30 nodes.
 - That a named junction is only passed over if the selection couldn't be lifted with it, once the
-  ways in have been treated as usual.
+  ways in have been treated as usual. That's compared with a slow model too.
 - The order of the links in a group or a boundary, of the strays, of `regions`, of `nodes`, and of
   the children of anything but a sequence.
 
-Which error an edit gives when several apply is only proved for strays and bad names. Nothing is
-proved about time or memory. test/large.stet runs very deep, wide and tangled graphs through the
-built package, and test/importer.sh proves a program that adds it and relies on its claims.
+Nothing is proved about time or memory. test/large.stet runs very deep, wide and tangled graphs
+through the built package, and test/importer.sh proves a program that adds it and relies on its
+claims.
