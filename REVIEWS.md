@@ -33,3 +33,28 @@ Each of these is what the tickets or README.md ask for, but could hurt an editor
    and ends at the junction, so it can skip the body or repeat it. Naming none gives just the body
    and a new junction. The open question in NOTES.md is the same case with several ways in, and
    there the junction isn't taken. Should the two agree?
+
+## 2027-01-09, at e7bbdf4: no bug found
+
+A second review, of what the first didn't try. Again from programs that add the package:
+- **Graphs built from a known answer.** 3,500 structured programs of up to 1,700 nodes, shuffled, and
+  half of them reversed. Some had nodes merged, jumps added, or the start and end moved. Groups,
+  regions, labels, the orders of `regions`, `nodes` and children, selections and putting back all
+  matched a separate model. No program without a jump or a moved start had a tangle.
+- **Labels across edits.** In 234,000 small cases, adding or reusing junctions, lifting and putting
+  in never changed whether there was a tangle.
+- **Many questions of one tree.** On nine shapes of half a million nodes, 100,000 rounds of
+  `enclosing`, `widen` and `can_lift` on neighboring nodes took under 0.2 s. Hubs, half a million
+  parallel edges or self-loops, and evenly spaced or repeated selections weren't slow. At ten million
+  nodes, `analyze` took about 5 s at most.
+- **Other builds.** Development, JavaScript and Wasm builds gave the same checksums on those shapes,
+  and none overflowed its stack. JavaScript was the slowest, with `analyze` at under 5 s. The
+  package's `stet release` passes, and so do an importer's release and its `stet prove deps`.
+- **Bad numbers and misuse.** In a release, -1, one past the last, 2^32 + 1 and the extremes of Int
+  each gave the error or the panic that README.md promises, as a node, a link or a region's id. An
+  importer can't change a graph or a tree through its fields or the slices that it lends.
+- **The size limit.** `FlowGraph.new` takes 2^30 - 1 nodes and refuses 2^30. The edits can't reach
+  that in this machine's memory, so I lowered the limit to 4 in a scratch copy. There "too large"
+  came after every other error, and reusing a junction worked where a new one wouldn't fit.
+
+There's nothing new for the owner to decide. The three questions above are still open.
