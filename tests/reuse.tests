@@ -72,8 +72,17 @@ test "a junction whose edge is one of several ways in doesn't serve" {
   expect joined.selection == [0, 3]
 }
 
-test "a junction whose edge is the only way in can serve" {
-  expect_nothing_added(written(3, "0>1 1>2 2>1 2>1", 0, 1), [2], [1], [1, 2])
+test "a loop's body doesn't take in the end that repeats it" {
+  graph = written(3, "0>1 1>2 2>1 2>1", 0, 1)
+  joined = add_or_reuse_junctions(graph, [2], each<List<Int>>([1], []))
+  expect drawing_of(joined.graph) == drawing_of(written(4, "0>1 1>2 2>3 2>3 3>1", 0, 1))
+  expect joined.selection == [2, 3]
+}
+
+test "an end with a self-loop isn't taken in" {
+  joined = add_or_reuse_junctions(written(2, "0>1 0>1 1>1", 0, 1), [0], [1])
+  expect drawing_of(joined.graph) == drawing_of(written(3, "0>2 0>2 1>1 2>1", 0, 1))
+  expect joined.selection == [0, 2]
 }
 
 test "the first bad name in the list is refused" {
