@@ -100,6 +100,17 @@ pub fn add_or_reuse_junctions(graph: FlowGraph, selection: [Int], junctions: [In
     result.graph.is_selection(result.selection) and result.graph.is_liftable(result.selection)
   }
 
+  // The selection only gains junctions, and never the choice between finishing and going on.
+  claim if succeeds {
+    every node in result.selection {
+      selection.has(node) or junctions.has(node) or node >= graph.node_count
+    }
+  }
+
+  claim if succeeds and result.selection.has(graph.end) and not selection.has(graph.end) {
+    every edge in graph.edges { edge.0 != graph.end }
+  }
+
   strays = graph.strays()
   if not strays.is_empty() { fail strays }
   graph.check_selection(selection)

@@ -152,6 +152,10 @@ test "naming junctions does no harm, and asking again adds nothing" {
         expect after.without_nodes_from(drawing.node_count) == drawing
         expect not after.has_strays()
         expect after.has_one_way_in_and_out(joined.selection)
+        for node in joined.selection.filter(node => not selection.has(node)) {
+          expect named.has(node) or node >= drawing.node_count
+          expect after.links().count(link => link.0 == node) == 1
+        }
 
         added = after.nodes().filter(node => node >= drawing.node_count)
         expect_nothing_added(joined.graph, selection, named + added, joined.selection)
