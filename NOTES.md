@@ -1,10 +1,7 @@
 # Notes
 
 ## Open questions
-- **Should a named junction be taken in when its edge is one of several ways in?** That only happens
-  when it's the end, and leads back into the selection, as node 1 does around [0] in 0→1 0→1 1→0.
-  Taking it in would hide that way in. But the ways in are to be treated as before, and it's to keep
-  its edges, so it isn't taken, and both sides get a new junction.
+None.
 
 ## Rules that must always hold
 1. Each region has exactly one edge in and one edge out.
@@ -27,6 +24,8 @@
     never gives it more new nodes.
 13. If I ask again for the same nodes in the graph that I got back, and name its new junctions too,
     nothing is added.
+14. Only my nodes, junctions that I named and new junctions are in the selection that I get back. An
+    end that has an edge out is there only if I selected it.
 
 ## Other rules
 - A choice or a loop is only what nested branches and one-exit loops can draw. So a loop that's left

@@ -124,9 +124,11 @@ Console.print("{again.graph.node_count} {again.selection}")  // 8 [0, 1, 2, 7]
 
 - If several ways out arrive at a named junction that serves, it joins the selection in place of a
   new one, and keeps its number and its edges. Where none serves, a new one is added.
-- It serves if the selection with it has one way out, and the same ways in as before, or one way in
-  if there was only one. So one that ends a wider choice, with a branch that you left out, doesn't
-  serve, since the selection couldn't be lifted with it.
+- It serves if the selection with it has one way out, and the same ways in as before. So one that
+  ends a wider choice, with a branch that you left out, doesn't serve, since the selection couldn't
+  be lifted with it.
+- An end that has an edge out, even a self-loop, chooses between finishing and going on. Its name
+  isn't refused for that one edge, but it's treated as if you hadn't named it.
 - The ways in are treated as by `add_junctions`, and a side with one way gets nothing. A named node
   that's selected is like any other.
 - Ask again for the same nodes in the graph that you got back, with its new junctions named too, and
@@ -193,6 +195,8 @@ Edits:
   node and edge is there once, those of the rest first and then those of the piece.
 - Each new junction has one edge out, and skipping over them gives the old graph. The selection that
   comes back can be lifted, whether or not a junction was reused.
+- That selection only has your nodes, junctions that you named and new junctions. An end that has an
+  edge out is only there if you selected it.
 - With no junctions named, `add_or_reuse_junctions` succeeds exactly when `add_junctions` does, with
   the same graph and selection.
 - Unless a name is refused, it succeeds whenever `add_junctions` does, and adds no more nodes than

@@ -36,24 +36,32 @@ pub spec fn is_first_bad_name(graph: FlowGraph, error: NamingError, junctions: [
   }
 }
 
-// Whether a selection's several ways out arrive at a node, and it can be lifted with that node once
-// its ways in have been treated as usual.
+// Such a node chooses between finishing and going on, so it's no junction, even if it's named.
+pub spec fn is_end_with_edge_out(graph: FlowGraph, node: Int) -> Bool {
+  node == graph.end and any e in 0..graph.edges.size { graph.edges[e].0 == node }
+}
+
+// Whether a selection's several ways out arrive at a node that makes no choice, and with that node
+// it has one way out and the same ways in.
 pub spec fn serves(graph: FlowGraph, selection: [Int], node: Int) -> Bool {
   opaque
   wider = selection + [node]
   ways_meet(graph, selection)
     and has_several_ways_out(graph, selection)
     and (any link: Link { graph.leaves(link, selection) and graph.head(link) == node })
+    and not is_end_with_edge_out(graph, node)
     and (any exit: Link { graph.is_only_way_out(exit, wider) })
-    and if has_several_ways_in(graph, selection) {
-      every link: Link { graph.enters(link, wider) == graph.enters(link, selection) }
-    } else {
-      any entry: Link { graph.is_only_way_in(entry, wider) }
-    }
+    and every link: Link { graph.enters(link, wider) == graph.enters(link, selection) }
 }
 
 // A selection, with the named junction that serves it if there is one.
 pub spec fn with_reused(graph: FlowGraph, selection: [Int], junctions: [Int]) -> [Int] {
+  claim every node: Int {
+    if result.has(node) and not selection.has(node) {
+      junctions.has(node) and not is_end_with_edge_out(graph, node)
+    }
+  }
+
   at = junctions.find_where(node => serves(graph, selection, node)) else return selection
   selection + [junctions[at]]
 }
@@ -146,19 +154,20 @@ fn junction_to_reuse(graph: FlowGraph, selection: [Int], junctions: [Int]) -> In
   }
 
   junction = graph.target(boundary.ways_out[0])
-  if not junctions.has(junction) { return none }
+  if not junctions.has(junction) or chooses_to_finish(graph, junction) { return none }
 
-  // Taking it in has to leave one way out, and mustn't change what's done about the ways in. It
-  // could bring ways in of its own, or hide one by leading back into the selection.
+  // Taking it in has to leave one way out, and mustn't bring in ways of its own.
   wider = graph.boundary(selection + [junction])
   proof boundary_says_if_only(graph, wider, selection + [junction])
-  keeps_ways_in = if boundary.ways_in.size > 1 {
-    are_same_ways(wider.ways_in, boundary.ways_in)
-  } else {
-    wider.ways_in.size == 1
-  }
-
+  keeps_ways_in = are_same_ways(wider.ways_in, boundary.ways_in)
   if keeps_ways_in and wider.ways_out.size == 1 { junction } else { none }
+}
+
+fn chooses_to_finish(graph: FlowGraph, node: Int) -> Bool {
+  claim never panics
+  claim result == is_end_with_edge_out(graph, node)
+
+  node == graph.end and not graph.edges_from(graph.end).is_empty()
 }
 
 fn are_same_ways(one: [Link], other: [Link]) -> Bool {

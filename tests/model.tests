@@ -169,11 +169,17 @@ pub fn Drawing.nameable_nodes(self) -> List<Int> {
   @nodes().filter(node => @edges.count(edge => edge.0 == node) <= 1)
 }
 
+// The named nodes that count as junctions, which an end with an edge out doesn't.
+fn Drawing.junctions_among(self, named: [Int]) -> List<Int> {
+  named.filter(node => node != @end or @edges.all(edge => edge.0 != node))
+}
+
 // The drawing with junctions around a selection, and the new selection, or none if it can't have
 // them. A named junction is used for the ways out if the selection can then be lifted.
 pub fn Drawing.with_junctions(self, selection: [Int], named: [Int] = []) -> (Drawing, List<Int>)? {
   closing = @edges.size
   finishing = -1
+  junctions = @junctions_among(named)
   ways_in = @ways_in(selection)
   ways_out = @ways_out(selection)
   [first] = Set.of(ways_in.map(way => @links()[way].1)).keys() else return none
@@ -184,7 +190,9 @@ pub fn Drawing.with_junctions(self, selection: [Int], named: [Int] = []) -> (Dra
   var joined = copy self, nodes = @nodes().filter(node => selection.has(node))
   for (ways, target, joins_selection) in [(ways_in, first, false), (ways_out, next, true)] {
     if ways.size == 1 { continue }
-    if joins_selection and named.has(target) and joined.has_one_way_in_and_out(nodes + [target]) {
+    if joins_selection
+        and junctions.has(target)
+        and joined.has_one_way_in_and_out(nodes + [target]) {
       return (joined, (nodes + [target]).sorted())
     }
 

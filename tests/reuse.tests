@@ -104,6 +104,11 @@ test "parallel edges and self-loops count as edges out, even of a selected node"
   expect add_or_reuse_junctions(graph, [each(0, 1)], [1]) fails NamingError.several_edges_out(1)
 }
 
+test "an end with two edges out can't be named" {
+  graph = written(2, each("0>1 1>0 1>0", "0>1 1>0 1>1"), 0, 1)
+  expect add_or_reuse_junctions(graph, [0], [1]) fails NamingError.several_edges_out(1)
+}
+
 test "the closing link doesn't count as an edge out" {
   expect add_or_reuse_junctions(written(3, "0>1 1>2 2>0", 0, 2), [1], [2]).selection == [1]
 }
