@@ -153,8 +153,8 @@ reuse.stet and laws.stet, and the lemmas behind them are in proofs/.
 Strays and cycles:
 - `strays` lists a node as unreachable exactly when no route leads to it from the start, and as a
   dead end exactly when none leads from it to the end.
-- `analyze` and `cycle_groups` fail exactly when there's a stray. That their failure lists the right
-  nodes is only tested.
+- `analyze` and `cycle_groups` fail exactly when there's a stray. Their failure lists every stray as
+  `strays` does, and no other node.
 - `cycle_groups` lists each link once, and two links share a group exactly when every cycle has both
   or neither. A cycle repeats no node, and may take the closing link.
 
@@ -222,8 +222,6 @@ given, since it doesn't claim so. `analyze` also checks each tree's nesting and 
 but it's proved that every tree passes.
 
 **Only tested:**
-- That `analyze` and `cycle_groups` list the right strays when they fail, on one example each. They
-  pass on the answer of `strays`.
 - That the test for being well nested passes just what nested branches and one-exit loops can draw.
   It's compared with a slow model on thousands of graphs of up to 30 nodes.
 - That a named junction is only passed over if the selection couldn't be lifted with it, once the

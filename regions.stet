@@ -30,6 +30,7 @@ pub fn cycle_groups(graph: FlowGraph) -> List<List<Link>> fails Strays {
   claim never panics
   claim terminates
   claim succeeds == graph.is_all_on_routes()
+  claim if fails Strays(found) { graph.are_strays(found) }
 
   // Each link is listed once.
   claim if succeeds {
@@ -109,6 +110,7 @@ pub fn analyze(take graph: FlowGraph) -> Tree fails Strays {
   claim never panics
   claim terminates
   claim succeeds == graph.is_all_on_routes()
+  claim if fails Strays(found) { graph.are_strays(found) }
   claim if succeeds { identical(result.graph, graph) }
 
   layout = nesting.lay_out(graph, cycle_groups(graph))

@@ -3,7 +3,7 @@
 
 must only panic explicitly
 
-import regions { FlowGraph, Kind, Link, Tree, includes }
+import regions { FlowGraph, Kind, Link, Strays, Tree, includes }
 
 fn pair() -> FlowGraph {
   claim succeeds and result.node_count == 2
@@ -22,6 +22,7 @@ fn is_finished(graph: FlowGraph) -> Bool {
 fn first_group(graph: FlowGraph) -> List<Link>? {
   claim never panics
   claim terminates
+  claim if fails Strays(found) { graph.are_strays(found) }
   claim if succeeds and result is some(group) {
     every a in group {
       every b in group { graph.are_on_same_cycles(a, b) }
@@ -36,6 +37,7 @@ fn tree_of(graph: FlowGraph) -> Tree {
   claim never panics
   claim terminates
   claim succeeds == graph.is_all_on_routes()
+  claim if fails Strays(found) { graph.are_strays(found) }
 
   regions.analyze(graph)
 }

@@ -1,4 +1,4 @@
-import regions { FlowGraph, Strays }
+import regions { FlowGraph, Strays, analyze, cycle_groups }
 import ./model { Drawing, leads_to }
 import ./samples { SmallNode, draw, flow_of }
 
@@ -27,6 +27,14 @@ test "a route may pass through the end or the start" {
 }
 
 test "one node with no edges is a route" { expect FlowGraph.new(1, [], 0, 0).strays().is_empty() }
+
+test "grouping and building the tree report every stray, however many there are" {
+  graph = FlowGraph.new(25, [], 0, 0)
+  others = List.filled_by(24, at => at + 1)
+  expected = Strays { unreachable: others, dead_ends: others }
+  expect cycle_groups(graph) fails Strays(found) and found == expected
+  expect analyze(graph) fails Strays(reported) and reported == expected
+}
 
 test "the strays are the model's" (
   edges: List<(SmallNode, SmallNode)>,
