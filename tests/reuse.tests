@@ -2,10 +2,7 @@ import regions {
   Boundary, FlowGraph, JunctionError, NamingError, SelectionError, Strays, add_junctions,
   add_or_reuse_junctions,
 }
-import ./samples { drawing_of, drawings, flow_of, selections, written }
-
-// Two choices in a row, with junction 7 between them.
-fn parted_choices() -> FlowGraph { written(8, "0>1 0>2 1>7 2>7 3>4 3>5 4>6 5>6 7>3", 0, 6) }
+import ./samples { drawing_of, drawings, flow_of, parted_choices, selections, written }
 
 fn expect_nothing_added(graph: FlowGraph, selection: [Int], junctions: [Int], expected: [Int]) {
   joined = add_or_reuse_junctions(graph, selection, junctions)
@@ -120,7 +117,7 @@ test "a bad name comes after strays and a bad selection, and before the ways in 
   expect add_or_reuse_junctions(graph, [9], [8]) fails SelectionError.unknown_node(9)
   expect add_or_reuse_junctions(graph, [1, 2], [8]) fails NamingError.not_a_node(8)
 
-  boundary = Boundary { ways_in: [:edge(0), :edge(1)], ways_out: [:edge(2), :edge(3)] }
+  boundary = Boundary { ways_in: [:edge(0), :edge(1)], ways_out: [:edge(8)] }
   expect add_or_reuse_junctions(graph, [1, 2], [7]) fails JunctionError.ways_dont_meet(boundary)
 }
 

@@ -20,6 +20,9 @@ pub fn written(node_count: Int, edges: Str, start: Int, end: Int) -> FlowGraph {
 
 pub fn one_choice() -> FlowGraph { written(6, "0>1 1>2 1>3 2>4 3>4 4>5", 0, 5) }
 
+// Two choices in a row, with junction 7 between them.
+pub fn parted_choices() -> FlowGraph { written(8, "0>1 0>2 1>7 2>7 3>4 3>5 4>6 5>6 7>3", 0, 6) }
+
 // Reads edges such as "ab bc", where a is node 0. The first letter is the start, and the last
 // letter is the end.
 pub fn draw(text: Str) -> Drawing {

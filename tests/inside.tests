@@ -1,0 +1,43 @@
+import regions { Boundary, FlowGraph, JunctionError, Joined, add_or_reuse_junctions }
+import ./samples { drawing_of, parted_choices, written }
+
+fn expect_joined(joined: Joined, graph: FlowGraph, selection: [Int]) {
+  expect drawing_of(joined.graph) == drawing_of(graph)
+  expect joined.selection == selection
+}
+
+test "a branch can be given junctions after a smaller branch within it has been" {
+  inner = add_or_reuse_junctions(written(5, "0>1 0>3 1>2 1>3 2>3 3>4", 0, 4), [1, 2], [])
+  expect_joined(inner, written(6, "0>1 0>3 1>2 1>5 2>5 3>4 5>3", 0, 4), [1, 2, 5])
+
+  outer = add_or_reuse_junctions(inner.graph, [0, 1, 2], [5])
+  expect_joined(outer, written(7, "0>1 0>6 1>2 1>5 2>5 3>4 5>6 6>3", 0, 4), [0, 1, 2, 5, 6])
+
+  again = add_or_reuse_junctions(outer.graph, [0, 1, 2], [5, 6])
+  expect_joined(again, outer.graph, outer.selection)
+}
+
+test "everything that's drawn can be selected, if the junctions are named" {
+  graph = parted_choices()
+  drawn = [0, 1, 2, 3, 4, 5, 6]
+  expect_joined(add_or_reuse_junctions(graph, drawn, [7]), graph, [0, 1, 2, 3, 4, 5, 6, 7])
+  expect add_or_reuse_junctions(graph, drawn, []) fails JunctionError.ways_dont_meet(_)
+}
+
+test "a junction before a loop's test is taken in, though it's entered from outside too" {
+  graph = written(5, "0>4 1>2 2>4 1>3 4>1", 0, 3)
+  expect_joined(add_or_reuse_junctions(graph, [1, 2], [4]), graph, [1, 2, 4])
+}
+
+test "a refusal gives the ways of the selection with its junctions" {
+  ways = Boundary { ways_in: [:edge(0), :edge(1)], ways_out: [:edge(8)] }
+  expect add_or_reuse_junctions(parted_choices(), [1, 2], [7]) fails JunctionError.ways_dont_meet(
+    ways
+  )
+}
+
+test "a junction that's shared with an unselected branch stays out" {
+  graph = written(6, "0>1 0>2 1>5 1>3 2>5 3>4 5>3", 0, 4)
+  ways = Boundary { ways_in: [:edge(0)], ways_out: [:edge(2), :edge(3)] }
+  expect add_or_reuse_junctions(graph, [1], [5]) fails JunctionError.ways_dont_meet(ways)
+}
