@@ -389,3 +389,29 @@ pub proof fn asking_again_adds_nothing(
     }
   }
 }
+
+// A selection that can be given junctions still can after a part of it has been, if the new ones
+// are named too. Only the limit on a graph's size can stop it. Any of the junctions may be named
+// for the part, or none, as by `add_junctions`.
+pub proof fn junctions_around_a_part_do_no_harm(
+  graph: FlowGraph,
+  selection: [Int],
+  junctions: [Int],
+  part: [Int],
+  named_for_part: [Int],
+  named: [Int],
+) {
+  require graph.is_selection(selection), every node in junctions { graph.has_node(node) }
+  require graph.is_selection(part), includes(selection, part), includes(junctions, named_for_part)
+  require selection.size <= Size.max_items(),
+    junctions.size <= Size.max_items(),
+    part.size <= Size.max_items(),
+    named_for_part.size <= Size.max_items(),
+    named.size <= Size.max_items()
+  claim if add_or_reuse_junctions(graph, selection, junctions) returns _
+      and add_or_reuse_junctions(graph, part, named_for_part) returns inner
+      and names_new_ones_too(named, junctions, graph, inner)
+      and add_or_reuse_junctions(inner.graph, selection, named) fails error {
+    error is JunctionError(:too_large)
+  }
+}

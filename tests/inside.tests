@@ -1,5 +1,6 @@
+import random
 import regions { Boundary, FlowGraph, JunctionError, Joined, add_or_reuse_junctions }
-import ./samples { drawing_of, parted_choices, written }
+import ./samples { drawing_of, drawings, flow_of, parted_choices, pick, selections, written }
 
 fn expect_joined(joined: Joined, graph: FlowGraph, selection: [Int]) {
   expect drawing_of(joined.graph) == drawing_of(graph)
@@ -40,4 +41,29 @@ test "a junction that's shared with an unselected branch stays out" {
   graph = written(6, "0>1 0>2 1>5 1>3 2>5 3>4 5>3", 0, 4)
   ways = Boundary { ways_in: [:edge(0)], ways_out: [:edge(2), :edge(3)] }
   expect add_or_reuse_junctions(graph, [1], [5]) fails JunctionError.ways_dont_meet(ways)
+}
+
+fn given_junctions(graph: FlowGraph, selection: [Int], named: [Int]) -> Joined? {
+  add_or_reuse_junctions(graph, selection, named) catch JunctionError.ways_dont_meet(_) {
+    return none
+  }
+}
+
+test "junctions around any parts of a selection, in any order, never get it refused" {
+  var rng = random.new(1)
+  for drawing in drawings(100, 8) {
+    for selection in selections(drawing) {
+      var graph = flow_of(drawing), named = pick(drawing.nameable_nodes(), rng.below(256))
+      if given_junctions(graph, selection, named) is none { continue }
+
+      var parts = List.filled_by((1 << selection.size) - 1, bits => pick(selection, bits + 1))
+      rng.shuffle(edit parts)
+      for part in parts {
+        inner = given_junctions(graph, part, named) else continue
+        for node in graph.node_count..inner.graph.node_count { named.push(node) }
+        graph = inner.graph
+        expect add_or_reuse_junctions(graph, selection, named) succeeds
+      }
+    }
+  }
 }
