@@ -26,6 +26,8 @@ None.
     nothing is added.
 14. Only my nodes, junctions that I named and new junctions are in the selection that I get back. An
     end that has an edge out is there only if I selected it.
+15. If a selection can be given junctions, it still can after I've added junctions around any parts
+    of it, so long as I name the new ones too.
 
 ## Other rules
 - A choice or a loop is only what nested branches and one-exit loops can draw. So a loop that's left
@@ -45,7 +47,9 @@ None.
   the piece's), a bad selection or node, the first bad name in my list of junctions, the ways in and
   out, and a result that's too large.
 - Junctions can be added exactly when a selection's ways in all arrive at one node, and so do its
-  ways out. Finishing is a destination of its own, even beside an edge that leads to the start.
+  ways out, once it has taken in any junctions inside it. Finishing is a destination of its own, even
+  beside an edge that leads to the start.
+- A path that puts a junction inside a selection only takes edges, and never the closing link.
 - A named junction serves exactly when the selection's several ways out arrive at it, and the
   selection can be lifted with it once the ways in have been treated as usual (rule 9).
 - A named node's edges out include self-loops and each parallel edge, but not the closing link.

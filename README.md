@@ -127,12 +127,33 @@ Console.print("{again.graph.node_count} {again.selection}")  // 8 [0, 1, 2, 7]
 - It serves if the selection with it has one way out, and the same ways in as before. So one that
   ends a wider choice, with a branch that you left out, doesn't serve, since the selection couldn't
   be lifted with it.
-- An end that has an edge out, even a self-loop, chooses between finishing and going on. Its name
-  isn't refused for that one edge, but it's treated as if you hadn't named it.
 - The ways in are treated as by `add_junctions`, and a side with one way gets nothing. A named node
   that's selected is like any other.
 - Ask again for the same nodes in the graph that you got back, with its new junctions named too, and
   nothing is added. The new ones are the nodes from the old `node_count` on.
+
+Users can't select a junction that isn't drawn. So where a selection would be refused because its
+ways don't meet, it takes in all the named junctions that are inside it. You're then answered as if
+you had selected those too, even if that's still a refusal. A selection whose ways already meet
+doesn't get this step. A named junction is inside if either of these is true:
+- A path leads from a selected node through it to a selected node, with only named junctions between
+  the two, which may be the same node.
+- It isn't the start, and every edge that arrives at it comes from a selected node or from another
+  junction that's inside.
+
+```stet
+// These are all the nodes that are drawn. Junction 7 is between them, so it's taken in.
+all = regions.add_or_reuse_junctions(joined.graph, [0, 1, 2, 3, 4, 5, 6], junctions: [7])
+Console.print("{all.selection}")  // [0, 1, 2, 3, 4, 5, 6, 7]
+```
+
+**A selection can still be refused because of a junction that isn't drawn.** One that's shared with
+an unselected branch, and doesn't lead back into the selection, stays out. In 0→1 0→2 1→5 1→3 2→5 3→4
+5→3, with junction 5, node 1 seems to lead only to 3. But node 2 leads to 5 too, so [1] is refused.
+
+An end that has an edge out, even a self-loop, chooses between finishing and going on. Its name isn't
+refused for that one edge, but it's treated as if you hadn't named it, so it never serves and is never
+inside.
 
 A call fails with the first of these that applies.
 
@@ -142,7 +163,7 @@ A call fails with the first of these that applies.
 | The selection is empty, or a node is unknown. | `SelectionError` | `SelectionError` | `:unknown_node(node)` |
 | A named junction isn't a node, or has more than one edge out. The first in your list is reported. | | `NamingError.not_a_node(node)` or `NamingError.several_edges_out(node)`, only from `add_or_reuse_junctions` | |
 | `can_lift` would say no. | `LiftError { boundary }` | | |
-| The ways in arrive at more than one node, or the ways out do. Finishing counts as a node of its own, so a selection that holds the end may have no edge out. | | `JunctionError.ways_dont_meet(boundary)` | |
+| The ways in arrive at more than one node, or the ways out do. Finishing counts as a node of its own, so a selection that holds the end may have no edge out. This is judged, and the `boundary` is given, after any junctions inside have been taken in. | | `JunctionError.ways_dont_meet(boundary)` | |
 | The result would have 2^30 nodes or edges, or more. | | `JunctionError.too_large` | `:too_large` |
 
 ## How sure it is

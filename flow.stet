@@ -450,3 +450,75 @@ fn unreached(network: Network, origin: Size, edges: ProofOnly<List<(Int, Int)>>)
 
   nodes
 }
+
+// Whether a route leads from one of the origins to a goal, and keeps to `through` once it sets out.
+spec fn leads_through(edges: [(Int, Int)], origins: [Int], through: [Int], goal: Int) -> Bool {
+  opaque
+  any route: Route { is_route_through(edges, route.nodes, origins, through, goal) }
+}
+
+spec fn is_route_through(
+  edges: [(Int, Int)],
+  nodes: [Int],
+  origins: [Int],
+  through: [Int],
+  goal: Int,
+) -> Bool {
+  nodes.size > 0
+    and origins.has(nodes[0])
+    and is_route(edges, nodes, nodes[0], goal)
+    and every at in 1..nodes.size { through.has(nodes[at]) }
+}
+
+// Whether a node is one of some nodes, or is among `through` and one of them leads to it by way of
+// `through` alone.
+pub spec fn FlowGraph.comes_after(self, node: Int, nodes: [Int], through: [Int]) -> Bool {
+  leads_through(@edges, nodes, through, node)
+}
+
+// The same, of a node that leads to one of them.
+pub spec fn FlowGraph.comes_before(self, node: Int, nodes: [Int], through: [Int]) -> Bool {
+  leads_through(turned(@edges), nodes, through, node)
+}
+
+internal fn FlowGraph.flag_after(self, nodes: [Int], through: [Int]) -> List<Bool> {
+  proved require every node in nodes { @has_node(node) }, every node in through { @has_node(node) }
+  claim never panics
+  claim result.size == @node_count
+  claim every node in 0..@node_count { result[node] == @comes_after(node, nodes, through) }
+
+  reached_through(@forward, nodes, through, proof_only(@edges))
+}
+
+internal fn FlowGraph.flag_before(self, nodes: [Int], through: [Int]) -> List<Bool> {
+  proved require every node in nodes { @has_node(node) }, every node in through { @has_node(node) }
+  claim never panics
+  claim result.size == @node_count
+  claim every node in 0..@node_count { result[node] == @comes_before(node, nodes, through) }
+
+  reached_through(@backward, nodes, through, proof_only(turned(@edges)))
+}
+
+fn reached_through(
+  network: Network,
+  origins: [Int],
+  through: [Int],
+  edges: ProofOnly<List<(Int, Int)>>,
+) -> List<Bool> {
+  spec node_count = network.graph.node_count
+
+  proved require indexes(network, edges)
+  proved require every node in origins + through { 0 <= node < node_count }
+  claim never panics
+  claim result.size == node_count
+  claim every node in 0..node_count { result[node] == leads_through(edges, origins, through, node) }
+
+  // A search doesn't enter a node that's marked already.
+  var is_barred = List.filled(network.graph.node_count, true)
+  for node in origins + through { is_barred[node] = false }
+  var is_marked = copy is_barred
+
+  // allow(slow-guard): It looks at each origin once, as the search does.
+  _ = network.graph.mark_reached(edit is_marked, origins, (_, _) => true)
+  List.filled_by(is_marked.size, node => is_marked[node] and not is_barred[node])
+}

@@ -2,7 +2,7 @@
 
 pub module
 
-part junctions, laws, pieces, reuse, proofs/junctions, proofs/pieces, proofs/reuse
+part inside, junctions, laws, pieces, reuse, proofs/junctions, proofs/pieces, proofs/reuse
 
 import ./audit
 import ./cycles

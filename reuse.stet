@@ -1,4 +1,4 @@
-// Reuses a junction that a graph already has, where one serves.
+// Reuses the junctions that a graph already has.
 
 part of regions
 
@@ -41,6 +41,23 @@ pub spec fn is_end_with_edge_out(graph: FlowGraph, node: Int) -> Bool {
   node == graph.end and any e in 0..graph.edges.size { graph.edges[e].0 == node }
 }
 
+// The named nodes that count as junctions.
+pub spec fn junctions_among(graph: FlowGraph, named: [Int]) -> [Int] {
+  opaque
+
+  claim every node: Int {
+    result.has(node) == (named.has(node) and not is_end_with_edge_out(graph, node))
+  }
+
+  named.filter(node => not is_end_with_edge_out(graph, node))
+}
+
+spec fn are_junctions(graph: FlowGraph, nodes: [Int]) -> Bool {
+  every node in nodes {
+    can_be_named(graph, node) and not is_end_with_edge_out(graph, node)
+  }
+}
+
 // Whether a selection's several ways out arrive at a node that makes no choice, and with that node
 // it has one way out and the same ways in.
 pub spec fn serves(graph: FlowGraph, selection: [Int], node: Int) -> Bool {
@@ -66,13 +83,23 @@ pub spec fn with_reused(graph: FlowGraph, selection: [Int], junctions: [Int]) ->
   selection + [junctions[at]]
 }
 
+// A selection, with all of the named junctions that it takes in.
+pub spec fn with_taken_in(graph: FlowGraph, selection: [Int], junctions: [Int]) -> [Int] {
+  if ways_meet(graph, selection) {
+    with_reused(graph, selection, junctions)
+  } else {
+    with_inside(graph, selection, junctions_among(graph, junctions))
+  }
+}
+
 // Like `add_junctions`, given the nodes that are junctions already, in any order and with any
-// repeats. If one serves for the ways out, it joins the selection in place of a new one. This is a
-// call of its own so that callers who name none have no `NamingError` to handle.
+// repeats. If one serves for the ways out, it joins the selection in place of a new one. If the
+// ways don't meet, all of those that are inside the selection join it. This is a call of its own so
+// that callers who name none have no `NamingError` to handle.
 pub fn add_or_reuse_junctions(graph: FlowGraph, selection: [Int], junctions: [Int]) -> Joined
     fails Strays | SelectionError | NamingError | JunctionError {
   spec has_good_names = every node in junctions { can_be_named(graph, node) }
-  spec nodes = with_reused(graph, selection, junctions)
+  spec nodes = with_taken_in(graph, selection, junctions)
   spec is_too_large =
     max(graph.node_count, graph.edges.size) + junction_count(graph, nodes) >= 1 << 30
 
@@ -82,7 +109,7 @@ pub fn add_or_reuse_junctions(graph: FlowGraph, selection: [Int], junctions: [In
     == (graph.is_all_on_routes()
       and graph.is_selection(selection)
       and has_good_names
-      and ways_meet(graph, selection)
+      and (ways_meet(graph, selection) or ways_meet(graph, nodes))
       and not is_too_large)
   claim (fails Strays(_)) == not graph.is_all_on_routes()
   claim if fails Strays(found) { graph.are_strays(found) }
@@ -93,7 +120,8 @@ pub fn add_or_reuse_junctions(graph: FlowGraph, selection: [Int], junctions: [In
   claim if fails JunctionError.ways_dont_meet(ways) {
     graph.is_selection(selection)
       and not ways_meet(graph, selection)
-      and graph.is_boundary(ways, selection)
+      and not ways_meet(graph, nodes)
+      and graph.is_boundary(ways, nodes)
   }
 
   claim if fails JunctionError.too_large { is_too_large }
@@ -123,7 +151,13 @@ pub fn add_or_reuse_junctions(graph: FlowGraph, selection: [Int], junctions: [In
   if not strays.is_empty() { fail strays }
   graph.check_selection(selection)
   check_names(graph, junctions)
-  match junction_to_reuse(graph, selection, junctions) {
+  boundary = graph.boundary(selection)
+  if not can_gather(graph, boundary, proof_only(selection)) {
+    usable = junctions.filter(node => not chooses_to_finish(graph, node))
+    return add_junctions(graph, take_in_inside(graph, selection, usable))
+  }
+
+  match junction_to_reuse(graph, selection, boundary, junctions) {
     some(junction) => add_junctions(graph, selection + [junction])
     none => add_junctions(graph, selection)
   }
@@ -140,18 +174,22 @@ fn check_names(graph: FlowGraph, junctions: [Int]) fails NamingError {
   }
 }
 
-fn junction_to_reuse(graph: FlowGraph, selection: [Int], junctions: [Int]) -> Int? {
-  proved require graph.is_selection(selection)
+fn junction_to_reuse(
+  graph: FlowGraph,
+  selection: [Int],
+  boundary: Boundary,
+  junctions: [Int],
+) -> Int? {
+  proved require graph.is_selection(selection),
+    graph.is_boundary(boundary, selection),
+    ways_meet(graph, selection)
   claim never panics
   claim every node: Int {
     (result == node) == (junctions.has(node) and serves(graph, selection, node))
   }
 
-  boundary = graph.boundary(selection)
   proof boundary_says_if_several(graph, boundary, selection)
-  if boundary.ways_out.size <= 1 or not can_gather(graph, boundary, proof_only(selection)) {
-    return none
-  }
+  if boundary.ways_out.size <= 1 { return none }
 
   junction = graph.target(boundary.ways_out[0])
   if not junctions.has(junction) or chooses_to_finish(graph, junction) { return none }

@@ -73,6 +73,19 @@ fn run_reuse(name: Str, edges: [(Int, Int)], selection: [Int], new_count: Int) {
   check(again.selection == joined.selection, "selection after asking again")
 }
 
+// Names all but the start and the last two nodes, so that nearly every node is a junction.
+fn run_inside(name: Str, edges: [(Int, Int)], selection: [Int], expected: [Int]) {
+  graph = FlowGraph.new(size, edges, 0, last)
+  named = List.filled_by(size - 3, at => last - 2 - at)
+  began = Clock.monotonic()
+  joined = regions.add_or_reuse_junctions(graph, selection, named)
+  elapsed = Clock.monotonic() - began
+  Console.print("taking in {name}: {edges.size} edges, {elapsed.ms()} ms")
+
+  check(joined.graph.node_count == size + expected.count(node => node >= size), "count of nodes")
+  check(joined.selection == expected, "nodes taken in")
+}
+
 fn main() {
   check(run("a row", row(), :sequence).regions.size == size + 1, "count")
   check(run("a wide choice", fan(), :choice).regions.size == size - 1, "count")
@@ -101,6 +114,11 @@ fn main() {
 
   run_reuse("a wide choice", fan(), all_but_end, 0)
   run_reuse("a wide choice whose end leads on", fan() + [(last, 0)], all_but_end, 2)
+
+  rising = all_but_end.reversed()
+  run_inside("a row between two nodes", row(), [0, last - 1], rising)
+  run_inside("a row that ends a branch", row() + [(0, last - 1)], [0], rising[..last - 1] + [size])
+  run_inside("a row that's entered all along", row() + fan()[..size - 2], [0, last - 1], rising)
 
   strays = FlowGraph.new(size, row(), half, half).strays()
   check(strays.unreachable.size == half and strays.dead_ends.size == half - 1, "strays")

@@ -1,10 +1,7 @@
 import random
 import regions { Boundary, FlowGraph, JunctionError, Joined, add_or_reuse_junctions }
-import ./samples { drawing_of, drawings, flow_of, parted_choices, pick, selections, written }
-
-fn expect_joined(joined: Joined, graph: FlowGraph, selection: [Int]) {
-  expect drawing_of(joined.graph) == drawing_of(graph)
-  expect joined.selection == selection
+import ./samples {
+  drawing_of, drawings, expect_joined, flow_of, parted_choices, pick, selections, written,
 }
 
 test "a branch can be given junctions after a smaller branch within it has been" {
@@ -41,6 +38,36 @@ test "a junction that's shared with an unselected branch stays out" {
   graph = written(6, "0>1 0>2 1>5 1>3 2>5 3>4 5>3", 0, 4)
   ways = Boundary { ways_in: [:edge(0)], ways_out: [:edge(2), :edge(3)] }
   expect add_or_reuse_junctions(graph, [1], [5]) fails JunctionError.ways_dont_meet(ways)
+}
+
+test "a row of junctions is taken in up to the first that's shared" {
+  graph = written(7, "0>1 1>2 1>3 2>3 3>4 4>5 0>5 5>6", 0, 6)
+  expect_joined(add_or_reuse_junctions(graph, [1], [6, 5, 4, 3, 2]), graph, [1, 2, 3, 4])
+}
+
+test "a selection whose ways meet takes in no more than the junction that serves" {
+  graph = written(4, "0>1 0>1 1>2 2>3", 0, 3)
+  expect_joined(add_or_reuse_junctions(graph, [0], [1, 2, 3]), graph, [0, 1])
+}
+
+test "the start is only inside if it leads back into the selection" {
+  graph = written(4, "0>1 1>2 1>3 2>0", 0, 3)
+  expect_joined(add_or_reuse_junctions(graph, [1, 2], [0]), graph, [0, 1, 2])
+
+  ways = Boundary { ways_in: [:edge(1)], ways_out: [:edge(2), :edge(3)] }
+  expect add_or_reuse_junctions(
+    written(4, "0>1 1>2 2>0 2>3", 0, 3),
+    [2],
+    [0],
+  ) fails JunctionError.ways_dont_meet(ways)
+}
+
+test "an end is only inside if it has no edge out" {
+  graph = written(3, "0>1 0>2 1>2", 0, 2)
+  expect_joined(add_or_reuse_junctions(graph, [0], [1, 2]), graph, [0, 1, 2])
+
+  joined = add_or_reuse_junctions(written(3, "0>1 0>2 1>2 2>2", 0, 2), [0], [1, 2])
+  expect_joined(joined, written(4, "0>1 0>3 1>3 2>2 3>2", 0, 2), [0, 1, 3])
 }
 
 fn given_junctions(graph: FlowGraph, selection: [Int], named: [Int]) -> Joined? {

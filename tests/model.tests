@@ -174,6 +174,33 @@ fn Drawing.junctions_among(self, named: [Int]) -> List<Int> {
   named.filter(node => node != @end or @edges.all(edge => edge.0 != node))
 }
 
+// Whether a path leads from a selected node through a junction to a selected node, with only
+// junctions between the two.
+fn Drawing.lies_between(self, junction: Int, selection: [Int], junctions: [Int]) -> Bool {
+  arriving = @edges.filter(edge => junctions.has(edge.1))
+  leaving = @edges.filter(edge => junctions.has(edge.0))
+  selection.any(node => leads_to(arriving, node, junction))
+    and selection.any(node => leads_to(leaving, junction, node))
+}
+
+// A selection, with the named junctions that are inside it if its ways don't meet.
+pub fn Drawing.with_inside(self, selection: [Int], named: [Int]) -> List<Int> {
+  var nodes = copy selection
+  if @with_junctions(selection) is not none { return nodes }
+
+  junctions = @junctions_among(named)
+  loop {
+    inside = junctions.first_where(junction => {
+      is_only_entered_from_inside =
+        junction != @start and @edges.all(edge => edge.1 != junction or nodes.has(edge.0))
+      not nodes.has(junction)
+        and (@lies_between(junction, selection, junctions) or is_only_entered_from_inside)
+    }) else return nodes
+
+    nodes.push(inside)
+  }
+}
+
 // The drawing with junctions around a selection, and the new selection, or none if it can't have
 // them. A named junction is used for the ways out if the selection can then be lifted.
 pub fn Drawing.with_junctions(self, selection: [Int], named: [Int] = []) -> (Drawing, List<Int>)? {

@@ -1,13 +1,14 @@
+import random
 import regions {
   Boundary, FlowGraph, JunctionError, NamingError, SelectionError, Strays, add_junctions,
-  add_or_reuse_junctions,
+  add_or_reuse_junctions, analyze,
 }
-import ./samples { drawing_of, drawings, flow_of, parted_choices, selections, written }
+import ./samples {
+  drawing_of, drawings, expect_joined, flow_of, parted_choices, pick, selections, written,
+}
 
 fn expect_nothing_added(graph: FlowGraph, selection: [Int], junctions: [Int], expected: [Int]) {
-  joined = add_or_reuse_junctions(graph, selection, junctions)
-  expect drawing_of(joined.graph) == drawing_of(graph)
-  expect joined.selection == expected
+  expect_joined(add_or_reuse_junctions(graph, selection, junctions), graph, expected)
 }
 
 test "a named junction is taken into the selection" {
@@ -121,19 +122,42 @@ test "a bad name comes after strays and a bad selection, and before the ways in 
   expect add_or_reuse_junctions(graph, [1, 2], [7]) fails JunctionError.ways_dont_meet(boundary)
 }
 
-test "junctions are reused, added or refused as in the model" {
+test "junctions are taken in, reused, added or refused as in the model" {
+  var rng = random.new(1)
   for drawing in drawings(100, 8) {
     graph = flow_of(drawing)
+    tree = analyze(graph)
     nameable = drawing.nameable_nodes()
-    named = nameable.reversed() + nameable
     for selection in selections(drawing) {
       jumbled = selection.reversed() + selection
-      if drawing.with_junctions(selection, named) is some(expected) {
-        joined = add_or_reuse_junctions(graph, jumbled, named)
-        expect (drawing_of(joined.graph), joined.selection) == expected
-      } else {
-        expect add_or_reuse_junctions(graph, jumbled, named) fails JunctionError.ways_dont_meet(_)
+      for named in [nameable.reversed() + nameable, pick(nameable, rng.below(256))] {
+        nodes = drawing.with_inside(selection, named)
+        if drawing.with_junctions(nodes, named) is some(expected) {
+          joined = add_or_reuse_junctions(graph, jumbled, named)
+          expect (drawing_of(joined.graph), joined.selection) == expected
+        } else {
+          ways = tree.boundary(nodes)
+          expect add_or_reuse_junctions(graph, jumbled, named) fails JunctionError.ways_dont_meet(
+            ways
+          )
+        }
       }
+    }
+  }
+}
+
+test "naming junctions never costs more, and naming none changes nothing" {
+  for drawing in drawings(100, 8) {
+    graph = flow_of(drawing)
+    for selection in selections(drawing) {
+      plain = add_junctions(graph, selection) catch JunctionError.ways_dont_meet(ways) {
+        expect add_or_reuse_junctions(graph, selection, []) fails JunctionError.ways_dont_meet(ways)
+        continue
+      }
+
+      expect_joined(add_or_reuse_junctions(graph, selection, []), plain.graph, plain.selection)
+      joined = add_or_reuse_junctions(graph, selection, drawing.nameable_nodes())
+      expect joined.graph.node_count <= plain.graph.node_count
     }
   }
 }
@@ -142,15 +166,14 @@ test "naming junctions does no harm, and asking again adds nothing" {
   for drawing in drawings(100, 8) {
     graph = flow_of(drawing)
     for selection in selections(drawing) {
-      plain = add_junctions(graph, selection) catch JunctionError.ways_dont_meet(_) { continue }
       for named in [List<Int>(), drawing.nameable_nodes()] {
-        joined = add_or_reuse_junctions(graph, selection, named)
-        after = drawing_of(joined.graph)
-        if named.is_empty() {
-          expect after == drawing_of(plain.graph) and joined.selection == plain.selection
+        joined = add_or_reuse_junctions(
+          graph, selection, named,
+        ) catch JunctionError.ways_dont_meet(_) {
+          continue
         }
 
-        expect after.node_count <= plain.graph.node_count
+        after = drawing_of(joined.graph)
         expect after.without_nodes_from(drawing.node_count) == drawing
         expect not after.has_strays()
         expect after.has_one_way_in_and_out(joined.selection)

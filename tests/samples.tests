@@ -1,7 +1,7 @@
 // Graphs for the tests to try.
 
 import random
-import regions { FlowGraph, Link }
+import regions { FlowGraph, Joined, Link }
 import ./model { Drawing }
 
 pub fn flow_of(drawing: Drawing) -> FlowGraph {
@@ -10,6 +10,11 @@ pub fn flow_of(drawing: Drawing) -> FlowGraph {
 
 pub fn drawing_of(graph: FlowGraph) -> Drawing {
   Drawing { node_count: graph.node_count, edges: graph.edges, start: graph.start, end: graph.end }
+}
+
+pub fn expect_joined(joined: Joined, graph: FlowGraph, selection: [Int]) {
+  expect drawing_of(joined.graph) == drawing_of(graph)
+  expect joined.selection == selection
 }
 
 // A graph in the form that a person would write it down, with its edges as in "0>1 1>2".
