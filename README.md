@@ -169,7 +169,7 @@ A call fails with the first of these that applies.
 ## How sure it is
 
 **Proved,** for every graph. The claims are in regions.stet, flow.stet, pieces.stet, junctions.stet,
-reuse.stet and laws.stet, and the lemmas behind them are in proofs/.
+reuse.stet, inside.stet and laws.stet, and the lemmas behind them are in proofs/.
 
 Strays and cycles:
 - `strays` lists a node as unreachable exactly when no route leads to it from the start, and as a
@@ -218,6 +218,10 @@ Edits:
   comes back can be lifted, whether or not a junction was reused.
 - That selection only has your nodes, junctions that you named and new junctions. An end that has an
   edge out is only there if you selected it.
+- A selection whose ways don't meet takes in just the named junctions that are inside it, by the two
+  rules. Selecting those too would take in nothing more.
+- If a selection can be given junctions, it still can after any part of it has been, with the new
+  ones named too, unless the result would be too large. The same then holds for the next part.
 - With no junctions named, `add_or_reuse_junctions` succeeds exactly when `add_junctions` does, with
   the same graph and selection.
 - Unless a name is refused, it succeeds whenever `add_junctions` does, and adds no more nodes than

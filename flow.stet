@@ -516,9 +516,28 @@ fn reached_through(
   // A search doesn't enter a node that's marked already.
   var is_barred = List.filled(network.graph.node_count, true)
   for node in origins + through { is_barred[node] = false }
+  prove every node in 0..node_count {
+    is_barred[node] == not (origins.has(node) or through.has(node))
+  }
+
   var is_marked = copy is_barred
 
   // allow(slow-guard): It looks at each origin once, as the search does.
-  _ = network.graph.mark_reached(edit is_marked, origins, (_, _) => true)
-  List.filled_by(is_marked.size, node => is_marked[node] and not is_barred[node])
+  reached = network.graph.mark_reached(edit is_marked, origins, (_, _) => true)
+  is_reached = List.filled_by(is_marked.size, node => is_marked[node] and not is_barred[node])
+  prove every node in 0..node_count {
+    is_reached[node] == any at in 0..reached.size { reached[at] == node }
+  }
+
+  // Each node that was reached follows an earlier one, and no edge leads on from them.
+  proof search_keeps_to(edges, origins, through, reached, reached.size)
+  spec set = NodeSet { flags: is_reached }
+  prove spreads_no_further(edges, origins, through, set)
+  prove every node in 0..node_count {
+    if leads_through(edges, origins, through, node) { is_reached[node] }
+  } by {
+    route_stays_in(edges, origins, through, set, node)
+  }
+
+  is_reached
 }

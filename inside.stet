@@ -59,6 +59,9 @@ fn take_in_inside(graph: FlowGraph, selection: [Int], junctions: [Int]) -> List<
   nodes = List.filled_by(graph.node_count, node => node)
   outside =
     nodes.filter(node => not selected.has(node) and (node == graph.start or not named.has(node)))
-  is_shared = graph.flag_after(outside, junctions.filter(node => not selected.has(node)))
+  hidden = junctions.filter(node => not selected.has(node))
+  is_shared = graph.flag_after(outside, hidden)
+  prove nodes == range_list(0, graph.node_count)
+  proof searches_find_the_inside(graph, selection, junctions, outside, hidden)
   nodes.filter(node => (is_after[node] and is_before[node]) or not is_shared[node])
 }

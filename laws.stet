@@ -304,6 +304,16 @@ pub proof fn naming_none_changes_nothing(graph: FlowGraph, selection: [Int]) {
       and add_or_reuse_junctions(graph, selection, []) returns joined {
     joined.is_same_as(plain)
   }
+
+  if graph.is_all_on_routes() {
+    inside_keeps_the_rules(graph, selection, junctions_among(graph, []))
+    inside_comes_after(graph, selection, junctions_among(graph, []))
+    prove every node: Int {
+      with_taken_in(graph, selection, []).has(node) == selection.has(node)
+    }
+
+    same_nodes_same_ways(graph, with_taken_in(graph, selection, []), selection)
+  }
 }
 
 // Whatever could be given junctions still can, and gets no more new nodes.
@@ -341,6 +351,28 @@ pub proof fn a_reused_junction_is_left_as_it_was(
         }
       }
   }
+
+  // The selection with its junction has one way out, and the ways in that it had.
+  wider = selection + [junction]
+  prove ways_meet(graph, selection) and with_taken_in(graph, selection, junctions) == wider
+  prove not has_several_ways_out(graph, wider)
+  prove has_several_ways_in(graph, wider) == has_several_ways_in(graph, selection)
+}
+
+// Selecting the junctions inside too would take in nothing more, and so would get the same answer.
+pub proof fn taking_in_is_like_selecting(graph: FlowGraph, selection: [Int], junctions: [Int]) {
+  require graph.is_all_on_routes(), graph.is_selection(selection), not ways_meet(graph, selection)
+  require every node in junctions { can_be_named(graph, node) }
+
+  wider = with_taken_in(graph, selection, junctions)
+  claim every node: Int {
+    with_taken_in(graph, wider, junctions).has(node) == wider.has(node)
+  }
+
+  usable = junctions_among(graph, junctions)
+  inside_keeps_the_rules(graph, selection, usable)
+  inside_keeps_the_rules(graph, wider, usable)
+  part_takes_in_less(graph, selection, junctions, wider, junctions)
 }
 
 // Whether a list has just the junctions that were named before and the ones that were then added.
@@ -383,7 +415,19 @@ pub proof fn asking_again_adds_nothing(
   if add_or_reuse_junctions(graph, selection, junctions) returns first
       and names_new_ones_too(named, junctions, graph, first) {
     names_stay_good(graph, junctions, first, named)
-    joined_needs_no_more(graph, selection, junctions, first, named)
+    if ways_meet(graph, selection) {
+      joined_needs_no_more(graph, selection, junctions, first, named)
+    } else {
+      usable_names_follow(graph, junctions, first, named)
+      joined_has_the_same_inside(
+        graph,
+        selection,
+        junctions_among(graph, junctions),
+        first,
+        junctions_among(first.graph, named),
+      )
+    }
+
     if add_or_reuse_junctions(first.graph, selection, named) returns again {
       shape.rising_lists_agree(again.selection, first.selection)
     }
@@ -413,5 +457,12 @@ pub proof fn junctions_around_a_part_do_no_harm(
       and names_new_ones_too(named, junctions, graph, inner)
       and add_or_reuse_junctions(inner.graph, selection, named) fails error {
     error is JunctionError(:too_large)
+  }
+
+  if add_or_reuse_junctions(graph, selection, junctions) returns _
+      and add_or_reuse_junctions(graph, part, named_for_part) returns inner
+      and names_new_ones_too(named, junctions, graph, inner) {
+    names_stay_good(graph, junctions, inner, named)
+    ways_still_meet(graph, selection, junctions, part, named_for_part, inner, named)
   }
 }

@@ -2,7 +2,15 @@
 
 pub module
 
-part inside, junctions, laws, pieces, reuse, proofs/junctions, proofs/pieces, proofs/reuse
+part inside
+part junctions
+part laws
+part pieces
+part reuse
+part proofs/inside
+part proofs/junctions
+part proofs/pieces
+part proofs/reuse
 
 import ./audit
 import ./cycles

@@ -151,16 +151,7 @@ pub fn add_or_reuse_junctions(graph: FlowGraph, selection: [Int], junctions: [In
   if not strays.is_empty() { fail strays }
   graph.check_selection(selection)
   check_names(graph, junctions)
-  boundary = graph.boundary(selection)
-  if not can_gather(graph, boundary, proof_only(selection)) {
-    usable = junctions.filter(node => not chooses_to_finish(graph, node))
-    return add_junctions(graph, take_in_inside(graph, selection, usable))
-  }
-
-  match junction_to_reuse(graph, selection, boundary, junctions) {
-    some(junction) => add_junctions(graph, selection + [junction])
-    none => add_junctions(graph, selection)
-  }
+  add_junctions(graph, take_in(graph, selection, junctions))
 }
 
 fn check_names(graph: FlowGraph, junctions: [Int]) fails NamingError {
@@ -172,6 +163,29 @@ fn check_names(graph: FlowGraph, junctions: [Int]) fails NamingError {
     if not 0 <= node < graph.node_count { fail :not_a_node(node) }
     if graph.edges_from(node).size > 1 { fail :several_edges_out(node) }
   }
+}
+
+fn take_in(graph: FlowGraph, selection: [Int], junctions: [Int]) -> List<Int> {
+  proved require graph.is_all_on_routes(), graph.is_selection(selection)
+  proved require every node in junctions { can_be_named(graph, node) }
+  claim never panics
+  claim result == with_taken_in(graph, selection, junctions), graph.is_selection(result)
+  claim if ways_meet(graph, selection) { ways_meet(graph, result) }
+  claim every node in result {
+    selection.has(node) or (junctions.has(node) and not is_end_with_edge_out(graph, node))
+  }
+
+  boundary = graph.boundary(selection)
+  if not can_gather(graph, boundary, proof_only(selection)) {
+    usable = junctions.filter(node => not chooses_to_finish(graph, node))
+    prove usable == junctions_among(graph, junctions)
+    proof inside_keeps_the_rules(graph, selection, usable)
+    proof inside_comes_after(graph, selection, usable)
+    return take_in_inside(graph, selection, usable)
+  }
+
+  junction = junction_to_reuse(graph, selection, boundary, junctions) else return selection
+  selection + [junction]
 }
 
 fn junction_to_reuse(

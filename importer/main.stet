@@ -3,7 +3,7 @@
 
 must only panic explicitly
 
-import regions { FlowGraph, Kind, Link, Strays, Tree, includes }
+import regions { FlowGraph, JunctionError, Kind, Link, Strays, Tree, includes }
 
 fn pair() -> FlowGraph {
   claim succeeds and result.node_count == 2
@@ -249,6 +249,37 @@ pub proof fn junctions_dont_pile_up(graph: FlowGraph, selection: [Int], named: [
   }
 
   regions.asking_again_adds_nothing(graph, selection, [], named)
+}
+
+pub proof fn an_outer_branch_keeps_working(
+  graph: FlowGraph,
+  outer: [Int],
+  inner: [Int],
+  named: [Int],
+) {
+  require graph.is_selection(outer), graph.is_selection(inner), includes(outer, inner)
+  require outer.size <= Size.max_items(),
+    inner.size <= Size.max_items(),
+    named.size <= Size.max_items()
+  claim if regions.add_or_reuse_junctions(graph, outer, []) returns _
+      and regions.add_or_reuse_junctions(graph, inner, []) returns joined
+      and regions.names_new_ones_too(named, [], graph, joined) {
+    not (regions.add_or_reuse_junctions(
+      joined.graph, outer, named,
+    ) fails JunctionError.ways_dont_meet(_))
+  }
+
+  regions.junctions_around_a_part_do_no_harm(graph, outer, [], inner, [], named)
+}
+
+pub proof fn a_hidden_junction_may_be_selected(graph: FlowGraph, selection: [Int], junction: Int) {
+  require graph.is_all_on_routes(), graph.is_selection(selection)
+  require not regions.ways_meet(graph, selection), regions.can_be_named(graph, junction)
+
+  wider = regions.with_taken_in(graph, selection, [junction])
+  claim includes(wider, regions.with_taken_in(graph, wider, [junction]))
+
+  regions.taking_in_is_like_selecting(graph, selection, [junction])
 }
 
 fn main() {

@@ -204,3 +204,200 @@ proof fn routes_begin_earlier(edges: [(Int, Int)], earlier: Int, node: Int, goal
     route_leads(edges, Route { nodes: [earlier] + route.nodes }, earlier, goal)
   }
 }
+
+// Whether a set has the origins, and whatever in `through` follows one of its nodes.
+spec fn spreads_no_further(
+  edges: [(Int, Int)],
+  origins: [Int],
+  through: [Int],
+  set: NodeSet,
+) -> Bool {
+  (every node in origins { set.has(node) }) and every e in 0..edges.size {
+    if set.has(edges[e].0) and through.has(edges[e].1) { set.has(edges[e].1) }
+  }
+}
+
+proof fn route_leads_through(
+  edges: [(Int, Int)],
+  route: Route,
+  origins: [Int],
+  through: [Int],
+  goal: Int,
+) {
+  require is_route_through(edges, route.nodes, origins, through, goal)
+  claim leads_through(edges, origins, through, goal)
+}
+
+proof fn origins_are_reached(edges: [(Int, Int)], origins: [Int], through: [Int]) {
+  claim every node in origins { leads_through(edges, origins, through, node) } by {
+    route_leads_through(edges, Route { nodes: [node] }, origins, through, node)
+  }
+}
+
+proof fn routes_through_extend(
+  edges: [(Int, Int)],
+  origins: [Int],
+  through: [Int],
+  node: Int,
+  next: Int,
+) {
+  require leads_through(edges, origins, through, node), edges.has((node, next)), through.has(next)
+  claim leads_through(edges, origins, through, next)
+
+  prove every route: Route {
+    if is_route_through(edges, route.nodes, origins, through, node) {
+      leads_through(edges, origins, through, next)
+    }
+  } by {
+    route_leads_through(edges, Route { nodes: route.nodes + [next] }, origins, through, next)
+  }
+}
+
+proof fn route_stays_in(
+  edges: [(Int, Int)],
+  origins: [Int],
+  through: [Int],
+  set: NodeSet,
+  goal: Int,
+) {
+  require spreads_no_further(edges, origins, through, set),
+    leads_through(edges, origins, through, goal)
+  claim set.has(goal)
+
+  prove every route: Route {
+    if is_route_through(edges, route.nodes, origins, through, goal) {
+      every at in 0..route.nodes.size { set.has(route.nodes[at]) }
+    }
+  }
+}
+
+proof fn route_has_last_edge(edges: [(Int, Int)], origins: [Int], through: [Int], goal: Int) {
+  require leads_through(edges, origins, through, goal), not origins.has(goal)
+  claim through.has(goal)
+  claim any e in 0..edges.size {
+    edges[e].1 == goal and leads_through(edges, origins, through, edges[e].0)
+  }
+
+  prove every route: Route {
+    if is_route_through(edges, route.nodes, origins, through, goal) {
+      any e in 0..edges.size {
+        edges[e].1 == goal and leads_through(edges, origins, through, edges[e].0)
+      }
+    }
+  } by {
+    count = route.nodes.size - 1
+    prove count > 0 and edges.has((route.nodes[count - 1], goal))
+    route_leads_through(
+      edges,
+      Route { nodes: route.nodes[..count] },
+      origins,
+      through,
+      route.nodes[count - 1],
+    )
+  }
+}
+
+proof fn search_keeps_to(
+  edges: [(Int, Int)],
+  origins: [Int],
+  through: [Int],
+  found: [u32],
+  count: Int,
+) {
+  require 0 <= count <= found.size
+  require every at in 0..found.size {
+    origins.has(Int(found[at]))
+      or (through.has(Int(found[at]))
+        and any earlier in 0..at { edges.has((Int(found[earlier]), Int(found[at]))) })
+  }
+
+  claim every at in 0..count { leads_through(edges, origins, through, Int(found[at])) }
+
+  if count == 0 { return }
+  search_keeps_to(edges, origins, through, found, count - 1)
+  origins_are_reached(edges, origins, through)
+  node = Int(found[count - 1])
+  prove every earlier in 0..count - 1 {
+    if through.has(node) and edges.has((Int(found[earlier]), node)) {
+      leads_through(edges, origins, through, node)
+    }
+  } by {
+    routes_through_extend(edges, origins, through, Int(found[earlier]), node)
+  }
+}
+
+// A node comes after some nodes exactly when it's one of them, or is one step on from another that
+// does.
+internal proof fn after_goes_by_steps(flow: FlowGraph, nodes: [Int], through: [Int]) {
+  claim every node in nodes { flow.comes_after(node, nodes, through) }
+  claim every e in 0..flow.edges.size {
+    if flow.comes_after(flow.edges[e].0, nodes, through) and through.has(flow.edges[e].1) {
+      flow.comes_after(flow.edges[e].1, nodes, through)
+    }
+  } by {
+    routes_through_extend(flow.edges, nodes, through, flow.edges[e].0, flow.edges[e].1)
+  }
+
+  origins_are_reached(flow.edges, nodes, through)
+}
+
+internal proof fn before_goes_by_steps(flow: FlowGraph, nodes: [Int], through: [Int]) {
+  claim every node in nodes { flow.comes_before(node, nodes, through) }
+  claim every e in 0..flow.edges.size {
+    if flow.comes_before(flow.edges[e].1, nodes, through) and through.has(flow.edges[e].0) {
+      flow.comes_before(flow.edges[e].0, nodes, through)
+    }
+  } by {
+    prove turned(flow.edges)[e] == (flow.edges[e].1, flow.edges[e].0)
+    routes_through_extend(turned(flow.edges), nodes, through, flow.edges[e].1, flow.edges[e].0)
+  }
+
+  origins_are_reached(turned(flow.edges), nodes, through)
+}
+
+internal proof fn after_has_a_step(flow: FlowGraph, nodes: [Int], through: [Int], node: Int) {
+  require flow.comes_after(node, nodes, through), not nodes.has(node)
+  claim through.has(node)
+  claim any e in 0..flow.edges.size {
+    flow.edges[e].1 == node and flow.comes_after(flow.edges[e].0, nodes, through)
+  }
+
+  route_has_last_edge(flow.edges, nodes, through, node)
+}
+
+internal proof fn before_has_a_step(flow: FlowGraph, nodes: [Int], through: [Int], node: Int) {
+  require flow.comes_before(node, nodes, through), not nodes.has(node)
+  claim through.has(node)
+  claim any e in 0..flow.edges.size {
+    flow.edges[e].0 == node and flow.comes_before(flow.edges[e].1, nodes, through)
+  }
+
+  route_has_last_edge(turned(flow.edges), nodes, through, node)
+}
+
+// What's true of some nodes, and stays true at each step on, is true of all that comes after them.
+internal proof fn after_stays_in(flow: FlowGraph, nodes: [Int], through: [Int], set: NodeSet) {
+  require every node in nodes { set.has(node) }
+  require every e in 0..flow.edges.size {
+    if set.has(flow.edges[e].0) and through.has(flow.edges[e].1) { set.has(flow.edges[e].1) }
+  }
+
+  claim every node in 0..flow.node_count {
+    if flow.comes_after(node, nodes, through) { set.has(node) }
+  } by {
+    route_stays_in(flow.edges, nodes, through, set, node)
+  }
+}
+
+internal proof fn before_stays_in(flow: FlowGraph, nodes: [Int], through: [Int], set: NodeSet) {
+  require every node in nodes { set.has(node) }
+  require every e in 0..flow.edges.size {
+    if set.has(flow.edges[e].1) and through.has(flow.edges[e].0) { set.has(flow.edges[e].0) }
+  }
+
+  claim every node in 0..flow.node_count {
+    if flow.comes_before(node, nodes, through) { set.has(node) }
+  } by {
+    route_stays_in(turned(flow.edges), nodes, through, set, node)
+  }
+}

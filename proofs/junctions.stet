@@ -112,3 +112,43 @@ proof fn joined_has_one_way_out(
     prove joined.graph.is_only_way_out(exit, joined.selection)
   }
 }
+
+proof fn same_nodes_same_ways(graph: FlowGraph, one: [Int], other: [Int]) {
+  require every node: Int { one.has(node) == other.has(node) }
+  claim ways_meet(graph, one) == ways_meet(graph, other)
+  claim has_several_ways_in(graph, one) == has_several_ways_in(graph, other)
+  claim has_several_ways_out(graph, one) == has_several_ways_out(graph, other)
+
+  prove every link: Link { graph.enters(link, one) == graph.enters(link, other) }
+  prove every link: Link { graph.leaves(link, one) == graph.leaves(link, other) }
+}
+
+// Skipping over junctions can't part the ways of some old nodes.
+proof fn ways_met_before(graph: FlowGraph, selection: [Int], later: FlowGraph) {
+  require graph.is_selection(selection),
+    only_adds_junctions(later, graph),
+    ways_meet(later, selection)
+  claim ways_meet(graph, selection)
+
+  prove every link: Link {
+    if graph.enters(link, selection) {
+      any other: Link {
+        later.enters(other, selection) and later.head(other) == graph.head(link)
+      }
+    }
+  } by {
+    if later.head(link) >= graph.node_count {
+      onward = Link.edge(graph.edges.size + later.head(link) - graph.node_count)
+      prove later.enters(onward, selection) and later.head(onward) == graph.head(link)
+    } else {
+      prove later.enters(link, selection) and later.head(link) == graph.head(link)
+    }
+  }
+
+  prove every link: Link {
+    if graph.leaves(link, selection) {
+      later.leaves(link, selection)
+        and past_junction(later, graph, later.head(link)) == graph.head(link)
+    }
+  }
+}
