@@ -102,6 +102,9 @@ are numbered from 0 in their old order, and their old numbers in `old_nodes` and
   is now, and likewise for the end.
 - The piece's node 0 takes the replaced node's number. Its other nodes and its edges follow the
   host's in order, so the host's numbers never change.
+- **The piece's end may stop being a junction.** If the node branches, the piece's end gets several
+  edges out. It then makes a choice, so your editor has to draw it. Stop naming that node, which is
+  `new_nodes[piece.end]`, or `add_or_reuse_junctions` will refuse its name wherever the selection is.
 
 **`add_junctions(graph, selection)`** gives a new `graph`, and a `selection` in rising order that can
 be lifted from it. A junction is a new node that does nothing, with one edge out.

@@ -259,7 +259,8 @@ PutError is Shown {
 }
 
 // Replaces one of the host's nodes with a piece, whose node 0 takes that node's number. Its other
-// nodes and its edges follow the host's, so the host's numbers don't change.
+// nodes and its edges follow the host's, so the host's numbers don't change. If the node branches,
+// the piece's end gets several edges out, so stop naming it if it was a junction.
 pub fn put_in(host: FlowGraph, node: Int, piece: FlowGraph) -> Placed fails PutError {
   spec is_too_large = host.node_count + piece.node_count - 1 >= 1 << 30
     or host.edges.size + piece.edges.size >= 1 << 30

@@ -1,7 +1,7 @@
 import random
 import regions {
   Boundary, FlowGraph, JunctionError, NamingError, SelectionError, Strays, add_junctions,
-  add_or_reuse_junctions, analyze,
+  add_or_reuse_junctions, analyze, put_in,
 }
 import ./samples {
   drawing_of, drawings, expect_joined, flow_of, parted_choices, pick, selections, written,
@@ -105,6 +105,17 @@ test "parallel edges and self-loops count as edges out, even of a selected node"
 test "an end with two edges out can't be named" {
   graph = written(2, each("0>1 1>0 1>0", "0>1 1>0 1>1"), 0, 1)
   expect add_or_reuse_junctions(graph, [0], [1]) fails NamingError.several_edges_out(1)
+}
+
+test "a junction that's put in at a branch makes a choice, and can no longer be named" {
+  piece = written(4, "0>1 0>2 1>3 2>3", 0, 3)
+  placed = put_in(written(2, "0>1 0>1", 0, 1), 0, piece)
+  end = placed.new_nodes[piece.end]
+  selection = [each(0..5)]
+  expect add_or_reuse_junctions(placed.graph, selection, [end]) fails NamingError.several_edges_out(
+    end
+  )
+  expect add_or_reuse_junctions(placed.graph, [end], []) succeeds
 }
 
 test "the closing link doesn't count as an edge out" {
