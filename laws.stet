@@ -308,10 +308,6 @@ pub proof fn naming_none_changes_nothing(graph: FlowGraph, selection: [Int]) {
   if graph.is_all_on_routes() {
     inside_keeps_the_rules(graph, selection, junctions_among(graph, []))
     inside_comes_after(graph, selection, junctions_among(graph, []))
-    prove every node: Int {
-      with_taken_in(graph, selection, []).has(node) == selection.has(node)
-    }
-
     same_nodes_same_ways(graph, with_taken_in(graph, selection, []), selection)
   }
 }

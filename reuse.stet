@@ -178,7 +178,6 @@ fn take_in(graph: FlowGraph, selection: [Int], junctions: [Int]) -> List<Int> {
   boundary = graph.boundary(selection)
   if not can_gather(graph, boundary, proof_only(selection)) {
     usable = junctions.filter(node => not chooses_to_finish(graph, node))
-    prove usable == junctions_among(graph, junctions)
     proof inside_keeps_the_rules(graph, selection, usable)
     proof inside_comes_after(graph, selection, usable)
     return take_in_inside(graph, selection, usable)

@@ -297,6 +297,7 @@ proof fn route_has_last_edge(edges: [(Int, Int)], origins: [Int], through: [Int]
   }
 }
 
+// If each node that a search found is an origin, or follows an earlier one, they all have routes.
 proof fn search_keeps_to(
   edges: [(Int, Int)],
   origins: [Int],
@@ -326,8 +327,7 @@ proof fn search_keeps_to(
   }
 }
 
-// A node comes after some nodes exactly when it's one of them, or is one step on from another that
-// does.
+// Some nodes come after themselves, and so does whatever is one step on from a node that does.
 internal proof fn after_goes_by_steps(flow: FlowGraph, nodes: [Int], through: [Int]) {
   claim every node in nodes { flow.comes_after(node, nodes, through) }
   claim every e in 0..flow.edges.size {
@@ -348,13 +348,13 @@ internal proof fn before_goes_by_steps(flow: FlowGraph, nodes: [Int], through: [
       flow.comes_before(flow.edges[e].0, nodes, through)
     }
   } by {
-    prove turned(flow.edges)[e] == (flow.edges[e].1, flow.edges[e].0)
     routes_through_extend(turned(flow.edges), nodes, through, flow.edges[e].1, flow.edges[e].0)
   }
 
   origins_are_reached(turned(flow.edges), nodes, through)
 }
 
+// Any other node that comes after them is one step on from another that does.
 internal proof fn after_has_a_step(flow: FlowGraph, nodes: [Int], through: [Int], node: Int) {
   require flow.comes_after(node, nodes, through), not nodes.has(node)
   claim through.has(node)

@@ -2,7 +2,7 @@
 
 part of regions
 
-// The first rule, and the second, hold of what's inside.
+// Neither rule would add anything to what's inside.
 proof fn inside_keeps_the_rules(graph: FlowGraph, selection: [Int], junctions: [Int]) {
   require graph.is_selection(selection), every node in junctions { graph.has_node(node) }
 
@@ -12,25 +12,6 @@ proof fn inside_keeps_the_rules(graph: FlowGraph, selection: [Int], junctions: [
 
   flow.after_goes_by_steps(graph, selection, junctions)
   flow.before_goes_by_steps(graph, selection, junctions)
-  prove every node in 0..graph.node_count {
-    if lies_between(graph, selection, junctions, node) {
-      is_inside(graph, selection, junctions, node)
-    }
-  }
-
-  prove inside.has(selection[0])
-  prove every node in junctions {
-    if is_only_entered_from(graph, lifting.set_of(graph, inside), node) {
-      is_inside(graph, selection, junctions, node)
-    }
-  } by {
-    prove every set: NodeSet {
-      if has_all_inside(graph, selection, junctions, set) { set.has(node) }
-    } by {
-      inside_is_least(graph, selection, junctions, set)
-      prove is_only_entered_from(graph, set, node)
-    }
-  }
 }
 
 proof fn inside_is_least(graph: FlowGraph, selection: [Int], junctions: [Int], set: NodeSet) {
@@ -41,10 +22,6 @@ proof fn inside_is_least(graph: FlowGraph, selection: [Int], junctions: [Int], s
 proof fn only_the_start_lacks_an_edge_in(graph: FlowGraph, node: Int) {
   require graph.is_all_on_routes(), graph.has_node(node), node != graph.start
   claim any e in 0..graph.edges.size { graph.edges[e].1 == node }
-
-  if every e in 0..graph.edges.size { graph.edges[e].1 != node } {
-    flow.no_way_in(graph, lifting.set_of(graph, [node]))
-  }
 }
 
 proof fn junctions_have_one_way_on(graph: FlowGraph, junctions: [Int]) {
@@ -79,12 +56,8 @@ proof fn inside_comes_after(graph: FlowGraph, selection: [Int], junctions: [Int]
     only_the_start_lacks_an_edge_in(graph, node)
   }
 
+  // What comes after the selection keeps both rules, so it has all that's inside.
   inside_is_least(graph, selection, junctions, after)
-  prove every node in 0..graph.node_count {
-    if after.has(node) and not selection.has(node) { junctions.has(node) }
-  } by {
-    flow.after_has_a_step(graph, selection, junctions, node)
-  }
 }
 
 spec fn leads_into(graph: FlowGraph, node: Int, nodes: [Int]) -> Bool {
@@ -105,15 +78,10 @@ proof fn junctions_make_no_ring(graph: FlowGraph, junctions: [Int], nodes: [Int]
   junctions_have_one_way_on(graph, junctions)
   if nodes.find_where(node => not leads_into(graph, node, nodes)) is some(at) {
     others = nodes.without(at)
-    prove every node in nodes { node == nodes[at] or others.has(node) }
     prove every node in others { nodes.has(node) }
     junctions_make_no_ring(graph, junctions, others)
-    prove any e in 0..graph.edges.size {
-      graph.edges[e].1 == nodes[at] and nodes.has(graph.edges[e].0)
-    }
   } else {
     flow.no_way_out(graph, lifting.set_of(graph, nodes))
-    prove not lifting.set_of(graph, nodes).has(nodes[0])
   }
 }
 
@@ -146,7 +114,6 @@ proof fn searches_find_the_inside(
   inside = with_inside(graph, selection, junctions)
   inside_keeps_the_rules(graph, selection, junctions)
 
-  // The nodes that are found keep both rules, so they have all that's inside.
   found = nodes_where(
     graph.node_count,
     node => lies_between(graph, selection, junctions, node)
@@ -162,13 +129,12 @@ proof fn searches_find_the_inside(
           found.has(node)
         }
       } by {
-        source = graph.edges[e].0
-        if not outside.has(source) { flow.after_has_a_step(graph, outside, hidden, source) }
         between_goes_on(graph, selection, junctions, e)
       }
     }
   }
 
+  // The nodes that are found keep both rules, so they have all that's inside.
   inside_is_least(graph, selection, junctions, found)
 
   // Any that weren't inside would each follow another.
@@ -186,12 +152,12 @@ proof fn searches_find_the_inside(
     any e in 0..graph.edges.size { graph.edges[e].1 == node and extra.has(graph.edges[e].0) }
   } by {
     prove not outside.has(node) and hidden.has(node)
-    prove not is_only_entered_from(graph, lifting.set_of(graph, inside), node)
   }
 
   junctions_make_no_ring(graph, junctions, extra)
 }
 
+// A junction has one edge out, so a path through it goes on by that edge.
 proof fn between_goes_on(graph: FlowGraph, selection: [Int], junctions: [Int], e: Int) {
   require are_junctions(graph, junctions), 0 <= e < graph.edges.size
   require lies_between(graph, selection, junctions, graph.edges[e].0),
@@ -199,7 +165,6 @@ proof fn between_goes_on(graph: FlowGraph, selection: [Int], junctions: [Int], e
   require junctions.has(graph.edges[e].1)
   claim lies_between(graph, selection, junctions, graph.edges[e].1)
 
-  junctions_have_one_way_on(graph, junctions)
   flow.before_has_a_step(graph, selection, junctions, graph.edges[e].0)
   flow.after_goes_by_steps(graph, selection, junctions)
 }
@@ -218,7 +183,6 @@ proof fn inside_has_no_more(
   claim includes(with_inside(graph, selection, junctions), with_inside(graph, part, fewer))
 
   inside = with_inside(graph, selection, junctions)
-  inside_keeps_the_rules(graph, selection, junctions)
   inside_comes_after(graph, selection, junctions)
   flow.after_goes_by_steps(graph, selection, junctions)
   flow.before_goes_by_steps(graph, selection, junctions)
@@ -240,6 +204,7 @@ proof fn inside_has_no_more(
   inside_is_least(graph, part, fewer, lifting.set_of(graph, inside))
 }
 
+// Each node that's inside is there by one of the two rules.
 proof fn inside_has_a_reason(graph: FlowGraph, selection: [Int], junctions: [Int], node: Int) {
   require graph.is_selection(selection), every junction in junctions { graph.has_node(junction) }
   require with_inside(graph, selection, junctions).has(node)
@@ -255,6 +220,7 @@ proof fn inside_has_a_reason(graph: FlowGraph, selection: [Int], junctions: [Int
       if is_only_entered_from(graph, others, other) { is_only_entered_from(graph, inside, other) }
     }
 
+    // The others would keep both rules without it.
     inside_is_least(graph, selection, junctions, others)
   }
 }
@@ -317,7 +283,6 @@ proof fn way_out_does_not_lead_back(
   }
 
   flow.no_way_out(graph, trap)
-  prove not trap.has(graph.edges[exit].1)
 }
 
 // If the ways meet once some of the junctions inside are taken in, they do when all of them are.
@@ -340,7 +305,6 @@ proof fn inside_still_meets(graph: FlowGraph, selection: [Int], junctions: [Int]
   } else {
     nothing_leads_back(graph, selection, junctions, nodes)
     inside_is_least(graph, selection, junctions, set)
-    same_nodes_same_ways(graph, nodes, inside)
   }
 }
 
@@ -350,30 +314,10 @@ proof fn one_more_still_meets(graph: FlowGraph, junctions: [Int], nodes: [Int], 
   require is_only_entered_from(graph, lifting.set_of(graph, nodes), junction)
   claim ways_meet(graph, nodes + [junction])
 
-  wider = nodes + [junction]
-  junctions_have_one_way_on(graph, junctions)
+  // One way out arrives at the junction, so they all do, and only its own way on is left.
   only_the_start_lacks_an_edge_in(graph, junction)
-  prove every node: Int { wider.has(node) == (nodes.has(node) or node == junction) }
-  prove every link: Link {
-    if graph.enters(link, wider) { graph.enters(link, nodes) }
-  }
-
   prove every e in 0..graph.edges.size {
     if graph.edges[e].1 == junction { graph.leaves(:edge(e), nodes) }
-  }
-
-  prove every link: Link {
-    if graph.leaves(link, nodes) { link is :edge(_) and graph.head(link) == junction }
-  }
-
-  prove every link: Link {
-    if graph.leaves(link, wider) { graph.tail(link) == junction }
-  }
-
-  prove every a: Link {
-    every b: Link {
-      if graph.leaves(a, wider) and graph.leaves(b, wider) { a == b }
-    }
   }
 }
 
@@ -406,18 +350,12 @@ proof fn inside_stays_inside(
       if e >= graph.edges.size {
         added = graph.node_count + e - graph.edges.size
         prove later.edges[e].0 == added and past_junction(later, graph, added) == node
-        prove is_only_entered_from(later, inside, added)
         prove named.has(added)
-        prove inside.has(added)
-      } else {
-        prove graph.has_node(node)
-        prove later.edges[e] == graph.edges[e]
       }
     }
-
-    prove is_only_entered_from(later, inside, node)
   }
 
+  // So the new inside keeps both rules in the old graph too.
   inside_is_least(graph, selection, junctions, inside)
 }
 
@@ -442,21 +380,6 @@ proof fn between_stays_between(
   flow.before_goes_by_steps(later, selection, named)
   after = nodes_where(graph.node_count, node => later.comes_after(node, selection, named))
   before = nodes_where(graph.node_count, node => later.comes_before(node, selection, named))
-  prove every e in 0..graph.edges.size {
-    (if after.has(graph.edges[e].0) and junctions.has(graph.edges[e].1) {
-      after.has(graph.edges[e].1)
-    })
-      and if before.has(graph.edges[e].1) and junctions.has(graph.edges[e].0) {
-        before.has(graph.edges[e].0)
-      }
-  } by {
-    if later.edges[e].1 >= graph.node_count {
-      onward = graph.edges.size + later.edges[e].1 - graph.node_count
-      prove later.edges[onward].0 == later.edges[e].1 and later.edges[onward].1 == graph.edges[e].1
-      prove named.has(later.edges[e].1)
-    }
-  }
-
   flow.after_stays_in(graph, selection, junctions, after)
   flow.before_stays_in(graph, selection, junctions, before)
 }
@@ -489,7 +412,6 @@ proof fn joined_has_the_same_inside(
   inside_stays_inside(graph, selection, junctions, joined, named)
   joined_selection_is_inside(graph, selection, inside, joined, named)
 
-  liftable_needs_nothing(later, joined.selection)
   nothing_leads_back(later, selection, named, joined.selection)
   set = lifting.set_of(later, joined.selection)
   prove every node in named {
@@ -502,11 +424,6 @@ proof fn joined_has_the_same_inside(
   same_nodes_same_ways(later, again, joined.selection)
 }
 
-proof fn liftable_needs_nothing(graph: FlowGraph, nodes: [Int]) {
-  require graph.is_liftable(nodes)
-  claim ways_meet(graph, nodes), junction_count(graph, nodes) == 0
-}
-
 // Of the nodes that are left out of the selection that comes back, only an old one can be entered
 // from it alone, and then it was before.
 proof fn still_entered_from_outside(graph: FlowGraph, nodes: [Int], joined: Joined, node: Int) {
@@ -514,22 +431,6 @@ proof fn still_entered_from_outside(graph: FlowGraph, nodes: [Int], joined: Join
   require joined.graph.has_node(node), not joined.selection.has(node)
   require is_only_entered_from(joined.graph, lifting.set_of(joined.graph, joined.selection), node)
   claim graph.has_node(node), is_only_entered_from(graph, lifting.set_of(graph, nodes), node)
-
-  if node >= graph.node_count {
-    prove has_several_ways_in(graph, nodes) and node == graph.node_count
-    prove any e in 0..graph.edges.size { graph.enters(:edge(e), nodes) }
-    prove every e in 0..graph.edges.size {
-      if graph.enters(:edge(e), nodes) {
-        joined.graph.edges[e].1 == node and not joined.selection.has(joined.graph.edges[e].0)
-      }
-    }
-  }
-
-  prove every e in 0..graph.edges.size {
-    if graph.edges[e].1 == node and not nodes.has(graph.edges[e].0) {
-      joined.graph.edges[e] == graph.edges[e]
-    }
-  }
 }
 
 // If some nodes are inside a selection, so is the junction that gathers their ways out.
@@ -549,12 +450,6 @@ proof fn joined_selection_is_inside(
   later = joined.graph
   inside_keeps_the_rules(later, selection, named)
   if has_several_ways_out(graph, nodes) {
-    prove every e in 0..later.edges.size {
-      if later.edges[e].1 == later.node_count - 1 {
-        e < graph.edges.size and nodes.has(later.edges[e].0)
-      }
-    }
-
     prove is_only_entered_from(
       later,
       lifting.set_of(later, with_inside(later, selection, named)),
@@ -597,7 +492,6 @@ proof fn inside_meets_after_joining(
       with_inside(later, selection, named).has(graph.node_count)
     }
   } by {
-    prove later.edges[graph.edges.size] == (graph.node_count, graph.head(:edge(e)))
     junction_between_is_inside(later, selection, named, e, graph.edges.size)
   }
 
@@ -612,6 +506,7 @@ spec fn gathers_from(graph: FlowGraph, part: [Int], whole: [Int]) -> Bool {
   }
 }
 
+// A junction is inside if it has an edge from a node that's inside, and an edge to one.
 proof fn junction_between_is_inside(
   graph: FlowGraph,
   selection: [Int],
@@ -628,7 +523,6 @@ proof fn junction_between_is_inside(
   require with_inside(graph, selection, junctions).has(graph.edges[leaving].1)
   claim with_inside(graph, selection, junctions).has(graph.edges[leaving].0)
 
-  inside_keeps_the_rules(graph, selection, junctions)
   inside_comes_after(graph, selection, junctions)
   flow.after_goes_by_steps(graph, selection, junctions)
   flow.before_goes_by_steps(graph, selection, junctions)
@@ -669,8 +563,6 @@ proof fn wider_ways_meet(
   } by {
     if link is :edge(e) and e >= graph.edges.size {
       prove any way: Link { graph.leaves(way, part) }
-    } else {
-      prove graph.leaves(link, whole)
     }
   }
 

@@ -118,9 +118,6 @@ proof fn same_nodes_same_ways(graph: FlowGraph, one: [Int], other: [Int]) {
   claim ways_meet(graph, one) == ways_meet(graph, other)
   claim has_several_ways_in(graph, one) == has_several_ways_in(graph, other)
   claim has_several_ways_out(graph, one) == has_several_ways_out(graph, other)
-
-  prove every link: Link { graph.enters(link, one) == graph.enters(link, other) }
-  prove every link: Link { graph.leaves(link, one) == graph.leaves(link, other) }
 }
 
 // Skipping over junctions can't part the ways of some old nodes.

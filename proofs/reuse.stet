@@ -5,8 +5,6 @@ part of regions
 proof fn boundary_says_if_only(graph: FlowGraph, boundary: Boundary, nodes: [Int]) {
   require graph.is_boundary(boundary, nodes)
   claim (any exit: Link { graph.is_only_way_out(exit, nodes) }) == (boundary.ways_out.size == 1)
-
-  if boundary.ways_out.size == 1 { prove graph.is_only_way_out(boundary.ways_out[0], nodes) }
 }
 
 // An old node keeps its edges out, and a new one has just one.
@@ -110,7 +108,6 @@ proof fn what_serves_is_only_entered_from(graph: FlowGraph, selection: [Int], no
 
   wider = selection + [node]
   prove graph.enters(:closing, wider) == graph.enters(:closing, selection)
-  prove not selection.has(node)
   prove every e in 0..graph.edges.size {
     if graph.edges[e].1 == node { selection.has(graph.edges[e].0) }
   } by {
