@@ -47,9 +47,10 @@ None.
   the piece's), a bad selection or node, the first bad name in my list of junctions, the ways in and
   out, and a result that's too large.
 - Junctions can be added exactly when a selection's ways in all arrive at one node, and so do its
-  ways out, once it has taken in any junctions inside it. Finishing is a destination of its own, even
-  beside an edge that leads to the start.
+  ways out, once it has taken in any junctions inside it. Finishing is a destination of its own,
+  even beside an edge that leads to the start.
 - A path that puts a junction inside a selection only takes edges, and never the closing link.
-- A named junction serves exactly when the selection's several ways out arrive at it, and the
-  selection can be lifted with it once the ways in have been treated as usual (rule 9).
+- A named junction serves exactly when the selection's several ways out arrive at it, it isn't an
+  end with an edge out (rule 14), and the selection can be lifted with it once the ways in have been
+  treated as usual (rule 9).
 - A named node's edges out include self-loops and each parallel edge, but not the closing link.

@@ -104,7 +104,7 @@ are numbered from 0 in their old order, and their old numbers in `old_nodes` and
   host's in order, so the host's numbers never change.
 - **The piece's end may stop being a junction.** If the node branches, the piece's end gets several
   edges out. It then makes a choice, so your editor has to draw it. Stop naming that node, which is
-  `new_nodes[piece.end]`, or `add_or_reuse_junctions` will refuse its name wherever the selection is.
+  `new_nodes[piece.end]`, or `add_or_reuse_junctions` will refuse its name for any selection.
 
 **`add_junctions(graph, selection)`** gives a new `graph`, and a `selection` in rising order that can
 be lifted from it. A junction is a new node that does nothing, with one edge out.
@@ -151,12 +151,13 @@ Console.print("{all.selection}")  // [0, 1, 2, 3, 4, 5, 6, 7]
 ```
 
 **A selection can still be refused because of a junction that isn't drawn.** One that's shared with
-an unselected branch, and doesn't lead back into the selection, stays out. In 0→1 0→2 1→5 1→3 2→5 3→4
-5→3, with junction 5, node 1 seems to lead only to 3. But node 2 leads to 5 too, so [1] is refused.
+an unselected branch, and doesn't lead back into the selection, stays out. With the edges
+0→1 0→2 1→5 1→3 2→5 3→4 5→3 and junction 5, node 1 seems to lead only to 3. But node 2 leads to 5
+too, so [1] is refused.
 
-An end that has an edge out, even a self-loop, chooses between finishing and going on. Its name isn't
-refused for that one edge, but it's treated as if you hadn't named it, so it never serves and is never
-inside.
+An end that has an edge out, even a self-loop, chooses between finishing and going on. Its name
+isn't refused for that one edge, but it's treated as if you hadn't named it, so it never serves and
+is never inside.
 
 A call fails with the first of these that applies.
 
@@ -252,8 +253,9 @@ but it's proved that every tree passes.
 **Only tested:**
 - That the test for being well nested passes just what nested branches and one-exit loops can draw.
   It's compared with a slow model on thousands of graphs of up to 30 nodes.
-- That a named junction is only passed over if the selection couldn't be lifted with it, once the
-  ways in have been treated as usual. That's compared with a slow model too.
+- That a named junction at the ways out is only passed over if it's an end with an edge out, or the
+  selection couldn't be lifted with it once the ways in have been treated as usual. That's compared
+  with a slow model too.
 - The order of the links in a group or a boundary, of the strays, of `regions`, of `nodes`, and of
   the children of anything but a sequence.
 

@@ -58,3 +58,5 @@ A second review, of what the first didn't try. Again from programs that add the 
   came after every other error, and reusing a junction worked where a new one wouldn't fit.
 
 There's nothing new for the owner to decide. The three questions above are still open.
+
+The owner has since answered all three, and README.md has the answers under "Editing a graph".
